@@ -1,17 +1,39 @@
 import cli
-import ./trick
+import ./secrets
+import ./tray { Tray }
 
 // Teaches two conjurors to pass a secret by turning over one coin.
 type Command =
-  | read(tray: u64)  // print the number that a tray spells
+  | read(tray: Tray)                // name the secret on a tray, such as TTHHTHTT
+  | turn(tray: Tray, secret: Text)  // find the coin that passes a secret, such as black-fox or 5
+  | secrets                         // list the secrets and their numbers
 
 Command is cli.Cli
 
-fn main() -> u8 {
-  command = cli.read<Command>("onecoin") catch e { return cli.report(e) }
-  match command {
-    :read(heads) => Console.print("The tray spells {trick.read(heads)}.")
+fn show_reading(tray: Tray) {
+  Console.print("The tray spells {tray.spells()}, so the secret is {secrets.name(tray.spells())}.")
+}
+
+fn show_turning(tray: Tray, whispered: Str) {
+  secret = secrets.from_name_or_number(whispered)
+    else fail cli.invalid("onecoin", "SECRET has to be a name such as green-cat, or 0 to 63")
+  if secret >= tray.coins {
+    fail cli.invalid("onecoin", "{tray.coins} coins can only pass secrets 0 to {tray.coins - 1}")
   }
 
+  coin = tray.coin_to_turn(secret)
+  Console.print("Turn coin {coin}, which leaves {tray.turned(coin)}.")
+}
+
+fn run() {
+  match cli.read<Command>("onecoin") {
+    :read(tray) => show_reading(tray)
+    :turn(tray, whispered) => show_turning(tray, whispered)
+    :secrets => Console.print(secrets.chart(64))
+  }
+}
+
+fn main() -> u8 {
+  run() catch e { return cli.report(e) }
   0
 }

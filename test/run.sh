@@ -2,4 +2,4 @@
 # Tries the built program, $PROGRAM. It runs in an empty folder.
 set -eu
 
-"$PROGRAM" read 44 | grep -F 'spells 4'
+"$PROGRAM" read 0x2c | grep -F 'spells 4'

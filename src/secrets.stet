@@ -1,0 +1,38 @@
+// What the secrets are called. A name is a color and an animal, so there are only sixteen words to
+// learn. The colors go from black through the rainbow to white, and the animals from A to H.
+import ./trick { Number }
+
+const colors: [Str; 8] = ["black", "red", "orange", "yellow", "green", "blue", "purple", "white"]
+const animals: [Str; 8] = ["ant", "bear", "cat", "dog", "eel", "fox", "goat", "hare"]
+
+pub fn color(secret: Number) -> Str { colors[secret / 8] }
+
+pub fn animal(secret: Number) -> Str { animals[secret % 8] }
+
+pub fn name(secret: Number) -> Text { "{color(secret)} {animal(secret)}" }
+
+// Ignores case, and takes a hyphen for a space, so that a name needs no quotes in a shell.
+pub fn from_name(text: Str) -> Number? {
+  plain = text.lower_ascii().replace("-", " ")
+  [color_word, animal_word] = plain.words().list() else return none
+  8 * (try colors.find(color_word)) + (try animals.find(animal_word))
+}
+
+pub fn from_name_or_number(text: Str) -> Number? {
+  if text.parse_digits(10) is some(number) { Number.of(number) } else { from_name(text) }
+}
+
+// Returns a table of the first `count` secrets, with a color in each row and an animal in each
+// column.
+pub fn chart(count: Int) -> Text {
+  require 1 <= count <= 64
+
+  var text = " ".repeat(8)
+  for secret in 0..min(count, 8) { text.add(animal(secret).pad_start(6)) }
+  for secret in 0..count {
+    if secret % 8 == 0 { text.add("\n  {color(secret).pad_end(6)}") }
+    text.add("{secret}".pad_start(6))
+  }
+
+  text
+}

@@ -1,0 +1,85 @@
+// A tray of 2 to 64 coins. A small tray is the same word as a full one, with tails in every place
+// that it doesn't have, so the same trick works on it.
+import ./trick { Heads, Mask, Number }
+
+pub type CoinCount = Int where it is 2 | 4 | 8 | 16 | 32 | 64, "has to be 2, 4, 8, 16, 32 or 64"
+
+pub type Tray { pub readonly coins: CoinCount, pub readonly heads: Heads }
+  claim (@heads & ~places(@coins)) == 0
+
+// Returns a word with a bit set for each coin of such a tray.
+fn places(coins: CoinCount) -> Heads { u64.max_value() >> (64 - coins) }
+
+// Lays out as many of the word's low bits as there are coins.
+pub fn Tray.new(coins: CoinCount, word: u64) -> Tray { Tray { coins, heads: word & places(coins) } }
+
+pub fn Tray.spells(self) -> Number {
+  claim result == trick.read_coin_by_coin(@heads)
+  claim result < @coins
+
+  trick.read(@heads)
+}
+
+pub fn Tray.coin_to_turn(self, secret: Number) -> Number {
+  require secret < @coins
+  claim result < @coins
+  claim trick.read(trick.turn(@heads, result)) == secret
+
+  trick.coin_to_turn(@heads, secret)
+}
+
+pub fn Tray.turned(self, coin: Number) -> Tray {
+  require coin < @coins
+  claim result.coins == @coins and result.heads == trick.turn(@heads, coin)
+
+  Tray { coins: @coins, heads: trick.turn(@heads, coin) }
+}
+
+pub Tray is Shown {
+  fn text(self) -> Text {
+    var letters = ""
+    for coin in 0..@coins {
+      if coin > 0 and coin % 8 == 0 { letters.push('/') }
+      letters.push(if trick.is_heads(@heads, coin) { 'H' } else { 'T' })
+    }
+
+    letters
+  }
+}
+
+pub Tray is FromText {
+  misfit = "has to be 2, 4, 8, 16, 32 or 64 letters, each H or T, or a word such as 0x2c"
+
+  fn read(text: Str) -> Tray? {
+    if text.lower_ascii().strip_prefix("0x") is some(digits) { return parse_word(digits) }
+    parse_letters(text)
+  }
+}
+
+// Coin 0 comes first. Slashes and white space may separate the rows.
+fn parse_letters(text: Str) -> Tray? {
+  letters = text.bytes.filter(byte => byte != '/' and not byte.is_space())
+  coins = try CoinCount.of(letters.size)
+  var heads: Heads = 0
+  for coin, letter in letters {
+    match letter {
+      'H' | 'h' => heads = trick.turn(heads, coin)
+      'T' | 't' => {}
+      else => return none
+    }
+  }
+
+  Tray(coins, heads)
+}
+
+// A word in hexadecimal is always a full tray.
+fn parse_word(digits: Str) -> Tray? {
+  if digits.is_empty() { return none }
+
+  var heads: Heads = 0
+  for digit in digits.bytes {
+    heads = (try heads.checked_mul(16)) | u64(try digit.to_digit(16))
+  }
+
+  Tray(64, heads)
+}
