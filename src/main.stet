@@ -1,18 +1,15 @@
 import cli
 import ./secrets
 import ./tray { Tray }
+import ./working
 
 // Teaches two conjurors to pass a secret by turning over one coin.
 type Command =
-  | read(tray: Tray)                // name the secret on a tray, such as TTHHTHTT
-  | turn(tray: Tray, secret: Text)  // find the coin that passes a secret, such as black-fox or 5
+  | read(tray: Tray)                // show how to read a tray, such as TTHHTHTT
+  | turn(tray: Tray, secret: Text)  // show how to pass a secret, such as black-fox or 5
   | secrets                         // list the secrets and their numbers
 
 Command is cli.Cli
-
-fn show_reading(tray: Tray) {
-  Console.print("The tray spells {tray.spells()}, so the secret is {secrets.name(tray.spells())}.")
-}
 
 fn show_turning(tray: Tray, whispered: Str) {
   secret = secrets.from_name_or_number(whispered)
@@ -21,13 +18,12 @@ fn show_turning(tray: Tray, whispered: Str) {
     fail cli.invalid("onecoin", "{tray.coins} coins can only pass secrets 0 to {tray.coins - 1}")
   }
 
-  coin = tray.coin_to_turn(secret)
-  Console.print("Turn coin {coin}, which leaves {tray.turned(coin)}.")
+  Console.print(working.of_turning(tray, secret))
 }
 
 fn run() {
   match cli.read<Command>("onecoin") {
-    :read(tray) => show_reading(tray)
+    :read(tray) => Console.print(working.of_reading(tray))
     :turn(tray, whispered) => show_turning(tray, whispered)
     :secrets => Console.print(secrets.chart(64))
   }

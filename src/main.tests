@@ -17,7 +17,7 @@ fn expect_refused(arguments: Str, message: Str) {
 
 test "read names the secret" with scenarios {
   with_tool(() => {
-    expect output_of("read TTHHTHTT").ends_with("The tray spells 4, so the secret is black eel.\n")
+    expect output_of("read TTHHTHTT").ends_with("Secret 4 is black eel.\n")
   })
 }
 

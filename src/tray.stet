@@ -13,6 +13,9 @@ fn places(coins: CoinCount) -> Heads { u64.max_value() >> (64 - coins) }
 // Lays out as many of the word's low bits as there are coins.
 pub fn Tray.new(coins: CoinCount, word: u64) -> Tray { Tray { coins, heads: word & places(coins) } }
 
+// Returns the masks that cover any of its coins, lightest first.
+pub fn Tray.masks(self) -> List<Mask> { List.filled_by(@coins.trailing_zeros(), mask => mask) }
+
 pub fn Tray.spells(self) -> Number {
   claim result == trick.read_coin_by_coin(@heads)
   claim result < @coins

@@ -19,6 +19,24 @@ const masks: [u64; 6] = [
   0xffff_ffff_0000_0000,
 ]
 
+// What a mask adds to the number if it has an odd count of heads. Learners know it by this name.
+pub fn weight(mask: Mask) -> Number { 1 << mask }
+
+pub fn has_weight(number: Number, mask: Mask) -> Bool { (number >> mask) & 1 == 1 }
+
+pub fn covers(mask: Mask, coin: Number) -> Bool {
+  claim result == has_weight(coin, mask)
+
+  (masks[mask] >> coin) & 1 == 1
+}
+
+// This is the count that a conjuror makes by eye.
+pub fn heads_under(heads: Heads, mask: Mask) -> Int {
+  claim (result % 2 == 1) == has_weight(read(heads), mask) by bits
+
+  (heads & masks[mask]).count_ones()
+}
+
 // Returns the number that the parities under the six masks spell.
 //
 // Each step folds the coins under one mask onto their neighbors outside it. In the end, bit 2^m has

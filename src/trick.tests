@@ -23,3 +23,12 @@ test "one turn passes any secret" (heads: Heads, secret: Number) {
 test "coin 0 is turned if the tray already spells the secret" (heads: Heads) {
   expect conjure(heads, read(heads)) == heads ^ 1
 }
+
+test "a mask counts the heads whose position includes its weight" (heads: Heads, mask: Mask) {
+  var count = 0
+  for coin in 0..64 {
+    count += Int(is_heads(heads, coin) and (coin / 2.pow(mask)) % 2 == 1)
+  }
+
+  expect heads_under(heads, mask) == count
+}
