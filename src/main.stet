@@ -1,5 +1,6 @@
 import cli
 import ./secrets
+import ./self_check
 import ./tray { Tray }
 import ./working
 
@@ -8,8 +9,16 @@ type Command =
   | read(tray: Tray)                // show how to read a tray, such as TTHHTHTT
   | turn(tray: Tray, secret: Text)  // show how to pass a secret, such as black-fox or 5
   | secrets                         // list the secrets and their numbers
+  | check(Check)                    // try random trays against every secret
+
+data Check {
+  trays: self_check.TrayCount = 10_000_000,  // how many trays to try
+  seed: u64?,                                // try the same trays again
+}
 
 Command is cli.Cli
+
+fn seed_or_random(seed: u64?) -> u64 { seed else Random.bytes(8).load_le64(0) }
 
 fn show_turning(tray: Tray, whispered: Str) {
   secret = secrets.from_name_or_number(whispered)
@@ -21,15 +30,31 @@ fn show_turning(tray: Tray, whispered: Str) {
   Console.print(working.of_turning(tray, secret))
 }
 
-fn run() {
-  match cli.read<Command>("onecoin") {
+fn check(options: Check) -> u8 {
+  seed = seed_or_random(options.seed)
+  Console.print("Trying random trays against all 64 secrets, with seed {seed}.")
+  _ = Stdout.flush()
+
+  start = Clock.monotonic()
+  report = self_check.run(options.trays, seed)
+  seconds = (Clock.monotonic() - start).float_seconds()
+  Console.print("Tried {report.trays.with_noun("tray", "trays")} in {seconds.to_fixed(2)} s.")
+  Console.print(report.verdict())
+  if report.failures == 0 { 0 } else { 1 }
+}
+
+// Returns the exit code.
+fn run(command: Command) -> u8 {
+  match command {
     :read(tray) => Console.print(working.of_reading(tray))
     :turn(tray, whispered) => show_turning(tray, whispered)
     :secrets => Console.print(secrets.chart(64))
+    :check(options) => return check(options)
   }
+
+  0
 }
 
 fn main() -> u8 {
-  run() catch e { return cli.report(e) }
-  0
+  run(cli.read<Command>("onecoin")) catch e { cli.report(e) }
 }

@@ -42,3 +42,12 @@ test "a bad tray or secret is refused" with scenarios {
     expect_refused("turn HTHT 4", "4 coins can only pass secrets 0 to 3")
   })
 }
+
+test "check reports its seed and how many trays it tried" with scenarios {
+  with_tool(() => {
+    lines = output_of("check --trays 50 --seed 7").lines().map(line => Text(line))
+    expect lines[0].ends_with("with seed 7.") and lines[1].starts_with("Tried 50 trays in ")
+    expect lines[2].starts_with("All is well")
+    expect_refused("check --trays 0", "--trays")
+  })
+}

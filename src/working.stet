@@ -9,6 +9,8 @@ pub fn of_reading(tray: Tray) -> Text {
 }
 
 pub fn of_turning(tray: Tray, secret: Number) -> Text {
+  require secret < tray.coins
+
   coin = tray.coin_to_turn(secret)
   """
     {of_spelling(tray)}
@@ -45,6 +47,8 @@ pub fn sum_of_odd_masks(tray: Tray) -> Text {
 
 // Sets out the step from the tray's number to the coin, with a column for each mask.
 pub fn exclusive_or(tray: Tray, secret: Number) -> Text {
+  require secret < tray.coins
+
   [
     columns(tray, "", mask => "{trick.weight(mask)}"),
     bits(tray, "tray", tray.spells()),
