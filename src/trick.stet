@@ -82,6 +82,10 @@ pub inline fn turn(heads: Heads, coin: Number) -> Heads {
 // If the tray already spells the secret, this is coin 0, which no mask covers.
 pub inline fn coin_to_turn(heads: Heads, secret: Number) -> Number { read(heads) ^ secret }
 
+pub proof fn only_one_coin_works(heads: Heads, secret: Number, coin: Number) {
+  claim (read(turn(heads, coin)) == secret) == (coin == coin_to_turn(heads, secret)) by bits
+}
+
 // Returns the tray as the first conjuror leaves it.
 pub inline fn conjure(heads: Heads, secret: Number) -> Heads {
   claim (result ^ heads).count_ones() == 1 by bits

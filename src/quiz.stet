@@ -1,0 +1,102 @@
+// Deals a round, asks for its working one step at a time, and marks each answer.
+import random
+import ./secrets
+import ./tray { CoinCount, Tray }
+import ./trick { Mask, Number }
+
+pub type Role = read | turn
+
+// The tray is as the learner finds it, so in a reader's round the coin has already been turned.
+pub type Round { pub readonly role: Role, pub readonly tray: Tray, pub readonly secret: Number }
+  claim @secret < @tray.coins
+  claim @role == :turn or trick.read(@tray.heads) == @secret
+
+pub fn Round.new(role: Role, laid_out: Tray, secret: Number) -> Round {
+  require secret < laid_out.coins
+
+  tray = match role {
+    :read => laid_out.turned(laid_out.coin_to_turn(secret))
+    :turn => laid_out
+  }
+
+  Round { role, tray, secret }
+}
+
+pub fn deal(edit rng: random.Rng, role: Role, coins: CoinCount) -> Round {
+  laid_out = Tray(coins, rng.next())
+  Round(role, laid_out, rng.below(coins))
+}
+
+pub type Question =
+  | count(Mask)  // the heads under one mask
+  | number       // what the tray spells
+  | name         // the reader's last step
+  | coin         // the turner's last step
+
+// A guided round starts with the count under each mask.
+pub fn Round.questions(self, is_guided: Bool) -> List<Question> {
+  var questions = List<Question>()
+  if is_guided {
+    for mask in @tray.masks() { questions.push(:count(mask)) }
+  }
+
+  questions.push(:number)
+  questions.push(match @role {
+    :read => :name
+    :turn => :coin
+  })
+
+  questions
+}
+
+pub fn Round.is_right(self, question: Question, answer: Int) -> Bool {
+  // A coin is right if it's on the tray and the partner would read the secret, and only then.
+  claim if question is :coin {
+    result == (0 <= answer < @tray.coins and trick.read(trick.turn(@tray.heads, answer)) == @secret)
+  }
+
+  claim if question is :number { result == (answer == trick.read_coin_by_coin(@tray.heads)) }
+  claim if question is :name and @role == :read {
+    result == (answer == trick.read_coin_by_coin(@tray.heads))
+  }
+
+  prove if 0 <= answer < 64 {
+    (trick.read(trick.turn(@tray.heads, answer)) == @secret)
+      == (answer == trick.coin_to_turn(@tray.heads, @secret))
+  } by {
+    trick.only_one_coin_works(@tray.heads, @secret, answer)
+  }
+
+  answer == @right_answer(question)
+}
+
+pub fn Round.right_answer(self, question: Question) -> Int {
+  match question {
+    :count(mask) => trick.heads_under(@tray.heads, mask)
+    :number => @tray.spells()
+    :name => @secret
+    :coin => @tray.coin_to_turn(@secret)
+  }
+}
+
+pub fn Question.prompt(self) -> Text {
+  match self {
+    :count(mask) => "How many heads are under mask {trick.weight(mask)}?"
+    :number => "What number does the tray spell?"
+    :name => "What is the secret called?"
+    :coin => "Which coin do you turn?"
+  }
+}
+
+pub type Reply = answer(Int) | no_coin | show_me | quit | unclear
+
+// A number that's too large for the tray is still an answer, since it shows a slip in the working.
+pub fn Question.parse_reply(self, line: Str) -> Reply {
+  text = line.trim().lower_ascii()
+  if text == "q" or text == "quit" { return :quit }
+  if text == "?" { return :show_me }
+  if text == "none" and self is :coin { return :no_coin }
+
+  answer: Int? = if self is :name { secrets.from_name(text) } else { text.parse_digits(10) }
+  if answer is some(number) { :answer(number) } else { :unclear }
+}
