@@ -1,0 +1,147 @@
+// Shows a learner where a step went wrong. Each step is put right before the next is asked, so a
+// wrong answer can only come from a slip in that step.
+import ./drawing
+import ./quiz { Question, Round }
+import ./secrets
+import ./tray { Tray }
+import ./trick { Mask, Number }
+import ./working
+
+// Works through one step, for a learner who asks to be shown.
+pub fn solution(round: Round, question: Question) -> Text {
+  tray = round.tray
+  match question {
+    :count(mask) => drawing.under_masks(tray, [mask])
+    :number => "{drawing.under_masks(tray, tray.masks())}\n\n{working.sum_of_odd_masks(tray)}"
+    :name => "Secret {round.secret} is {name_and_sum(round.secret)}."
+    :coin => """
+      {working.exclusive_or(tray, round.secret)}
+
+      Keep the columns that differ, and turn coin {tray.coin_to_turn(round.secret)}.
+      """
+  }
+}
+
+pub fn correction(round: Round, question: Question, answer: Int) -> Text {
+  require answer >= 0
+
+  diagnosis = match question {
+    :count(mask) => wrong_count(round.tray, mask, answer)
+    :number => return wrong_number(round.tray, answer)
+    :name => return "No, that is secret {answer}. {solution(round, question)}"
+    :coin => wrong_coin(round, answer)
+  }
+
+  "{diagnosis}\n\n{solution(round, question)}"
+}
+
+pub fn no_coin_turned(round: Round) -> Text {
+  """
+    No, you always turn one coin. If the tray already spells the secret, turn
+    coin 0, which is under no mask.
+
+    {solution(round, :coin)}
+    """
+}
+
+// Returns the masks whose weight is in one of the numbers and not in the other.
+fn masks_gone_wrong(tray: Tray, answer: Number, right: Number) -> List<Mask> {
+  require answer < tray.coins, right < tray.coins
+  claim every mask: Mask {
+    result.has(mask) == (trick.has_weight(answer, mask) != trick.has_weight(right, mask))
+  }
+
+  tray.masks().filter(mask => trick.has_weight(answer ^ right, mask))
+}
+
+fn wrong_count(tray: Tray, mask: Mask, answer: Int) -> Text {
+  count = trick.heads_under(tray.heads, mask)
+  effect = if answer % 2 == count % 2 {
+    "Both are {drawing.odd_or_even(count)}, but only by luck."
+  } else {
+    "That would put the tray's number out by {trick.weight(mask)}."
+  }
+
+  "No, it's {count} and not {answer}. {effect}"
+}
+
+fn wrong_number(tray: Tray, answer: Int) -> Text {
+  require answer >= 0
+
+  sum = working.sum_of_odd_masks(tray)
+  if answer >= tray.coins {
+    return "No, {tray.coins} coins can only spell 0 to {tray.coins - 1}.\n{sum}"
+  }
+
+  masks = masks_gone_wrong(tray, answer, tray.spells())
+  slips = masks.map(mask => {
+    weight = trick.weight(mask)
+    if trick.has_weight(answer, mask) {
+      "Mask {weight} is even, but you added its {weight}."
+    } else {
+      "Mask {weight} is odd, but you left out its {weight}."
+    }
+  })
+
+  """
+    No, {answer} goes wrong at {listed("mask", masks)}.
+
+    {drawing.under_masks(tray, masks)}
+
+    {slips.join("\n")}
+    {sum}
+    """
+}
+
+fn wrong_coin(round: Round, answer: Int) -> Text {
+  require answer >= 0
+
+  tray = round.tray
+  outcome = if answer >= tray.coins {
+    "No, the coins are numbered 0 to {tray.coins - 1}."
+  } else {
+    misread = tray.turned(answer).spells()
+    columns = masks_gone_wrong(tray, answer, tray.coin_to_turn(round.secret))
+    """
+      No, your partner would read {secrets.name(misread)}, which is secret {misread}.
+      Your {answer} goes wrong in {listed("column", columns)}.
+      """
+  }
+
+  if likely_slip(tray.spells(), round.secret, answer) is some(slip) {
+    "{outcome}\n{slip}"
+  } else {
+    outcome
+  }
+}
+
+// Recognizes the usual ways of getting a wrong coin from the two right numbers.
+fn likely_slip(spelled: Number, secret: Number, answer: Int) -> Str? {
+  if answer == secret {
+    return "That's the secret's own number. Combine it with the tray's."
+  }
+
+  if answer == spelled {
+    return "That's the tray's own number. Combine it with the secret's."
+  }
+
+  if answer == spelled + secret {
+    return "Did you add? Two 1s in a column make 0, with no carry."
+  }
+
+  if answer == (spelled | secret) { return "Did you keep a column with two 1s? They cancel." }
+  if answer == (spelled - secret).abs() { return "Did you subtract? No column borrows." }
+  none
+}
+
+// Returns "mask 4", or "masks 1, 4 and 8".
+fn listed(noun: Str, masks: [Mask]) -> Text {
+  var weights = masks.map(mask => "{trick.weight(mask)}")
+  last = weights.pop() else panic("a wrong answer differs from the right one somewhere")
+  if weights.is_empty() { "{noun} {last}" } else { "{noun}s {weights.join(", ")} and {last}" }
+}
+
+fn name_and_sum(secret: Number) -> Text {
+  color = "{secrets.color(secret)} is {secret - secret % 8}"
+  "{secrets.name(secret)}: {color}, and {secrets.animal(secret)} adds {secret % 8}"
+}

@@ -1,0 +1,76 @@
+import random
+
+// Heads at 2, 3 and 5, which spell 4.
+fn turning(secret: Number) -> Round { Round(:turn, Tray(8, 0b0010_1100), secret) }
+
+test "a wrong number shows the masks that were misjudged" {
+  expect correction(turning(6), :number, 1) == """
+    No, 1 goes wrong at masks 1 and 4.
+
+          mask 1              mask 4
+          0 1 2 3 4 5 6 7     0 1 2 3 4 5 6 7
+       0  · ○ · ● · ● · ○     · · · · ○ ● ○ ○
+          2 heads: even       1 head: odd
+
+    Mask 1 is even, but you added its 1.
+    Mask 4 is odd, but you left out its 4.
+    Only mask 4 is odd, so the tray spells 4.
+    """
+}
+
+test "miscounting any masks gets just those masks drawn" (word: u64, miscounted: Number) {
+  if miscounted == 0 { return }
+  round = Round(:turn, Tray(64, word), 0)
+  text = correction(round, :number, trick.read_coin_by_coin(word) ^ miscounted)
+  titles = text.lines().filter(line => line.starts_with("      mask")).join(" ") + " "
+  for weight in [1, 2, 4, 8, 16, 32] {
+    expect titles.contains("mask {weight} ") == ((miscounted & weight) != 0)
+    expect text.contains("Mask {weight} is") == ((miscounted & weight) != 0)
+  }
+}
+
+test "a wrong coin shows what the partner would read, and the columns" {
+  expect correction(turning(6), :coin, 7) == """
+    No, your partner would read black dog, which is secret 3.
+    Your 7 goes wrong in columns 1 and 4.
+
+                  4  2  1
+          tray    1  0  0  = 4
+          secret  1  1  0  = 6
+          coin    0  1  0  = 2
+
+    Keep the columns that differ, and turn coin 2.
+    """
+}
+
+test "the usual slips are named" {
+  expect correction(turning(6), :coin, 6).contains("the secret's own number")
+  expect correction(turning(6), :coin, 4).contains("the tray's own number")
+  expect correction(turning(6), :coin, 10).contains("numbered 0 to 7.\nDid you add?")
+  expect correction(turning(3), :coin, 1).contains("Did you subtract?")
+  expect likely_slip(6, 3, 7) == "Did you keep a column with two 1s? They cancel."
+}
+
+test "a wrong count says whether it would have mattered" {
+  expect correction(turning(6), :count(0), 3).starts_with("No, it's 2 and not 3. That would put")
+  expect correction(turning(6), :count(0), 0).starts_with("No, it's 2 and not 0. Both are even")
+}
+
+test "a wrong name is traced to its color and animal" {
+  expect correction(Round(:read, Tray(64, 0), 34), :name, 26)
+    == "No, that is secret 26. Secret 34 is green cat: green is 32, and cat adds 2."
+}
+
+test "any wrong answer gets a correction that fits in 80 columns" (word: u64, answer: Size) {
+  var rng = random.new(word)
+  round = quiz.deal(edit rng, each(quiz.Role.all), each(2, 8, 64))
+  for question in round.questions(true) {
+    for wrong in [answer % 64, answer % 1000] {
+      if round.is_right(question, wrong) { continue }
+      text = correction(round, question, wrong)
+      expect text.starts_with("No, ") and text.lines().all(line => line.char_count() <= 80)
+    }
+  }
+
+  _ = correction(round, :coin, Int.max_value())
+}
