@@ -1,11 +1,15 @@
 import cli
+import io
+import ./practice
 import ./secrets
 import ./self_check
+import ./session { Session }
 import ./tray { Tray }
 import ./working
 
 // Teaches two conjurors to pass a secret by turning over one coin.
 type Command =
+  | practice(practice.Options)      // be dealt trays, and have your answers checked
   | read(tray: Tray)                // show how to read a tray, such as TTHHTHTT
   | turn(tray: Tray, secret: Text)  // show how to pass a secret, such as black-fox or 5
   | secrets                         // list the secrets and their numbers
@@ -46,6 +50,10 @@ fn check(options: Check) -> u8 {
 // Returns the exit code.
 fn run(command: Command) -> u8 {
   match command {
+    :practice(options) => {
+      var learner = Session(seed_or_random(options.seed))
+      practice.run(edit learner, options)
+    }
     :read(tray) => Console.print(working.of_reading(tray))
     :turn(tray, whispered) => show_turning(tray, whispered)
     :secrets => Console.print(secrets.chart(64))
@@ -56,5 +64,10 @@ fn run(command: Command) -> u8 {
 }
 
 fn main() -> u8 {
-  run(cli.read<Command>("onecoin")) catch e { cli.report(e) }
+  run(cli.read<Command>("onecoin")) catch e {
+    match e {
+      cli.Error(usage) => cli.report(usage)
+      io.Error(failure) => io.report(2, "onecoin: {failure}")
+    }
+  }
 }

@@ -1,5 +1,6 @@
 // These tests run the real main on a simulated machine.
 import server/scenarios { run_command }
+import ./pupil
 
 fn with_tool(scene: fn()) { scenarios.run(main, autostart: false, scene) }
 
@@ -49,5 +50,68 @@ test "check reports its seed and how many trays it tried" with scenarios {
     expect lines[0].ends_with("with seed 7.") and lines[1].starts_with("Tried 50 trays in ")
     expect lines[2].starts_with("All is well")
     expect_refused("check --trays 0", "--trays")
+  })
+}
+
+test "a pupil who goes coin by coin is marked right at every step" (seed: u64) with scenarios {
+  coins = 2 << Int(seed % 6)
+  with_tool(() => {
+    arguments = "practice --guided --rounds 2 --coins {coins} --seed {seed}"
+    screen = pupil.sit_through(arguments, (_, answer) => answer)
+    expect screen.count("Right.") == 2 * (coins.trailing_zeros() + 2)
+    expect screen.ends_with("You got 2 of 2 rounds right.\n")
+  })
+}
+
+test "one wrong or shown step costs its round, and no other" with scenarios {
+  slip = each("99", "?")
+  with_tool(() => {
+    screen =
+      pupil.sit_through("practice", (index, answer) => if index == 2 { slip } else { answer })
+    expect screen.count("Right.") == 11 and screen.ends_with("You got 5 of 6 rounds right.\n")
+  })
+}
+
+test "an unclear reply is asked again, and costs nothing" with scenarios {
+  with_tool(() => {
+    screen = pupil.sit_through("practice --rounds 1", (index, answer) => {
+      if index % 2 == 0 { "um" } else { answer }
+    })
+
+    expect screen.contains("Type a number") and screen.contains("Type a color and an animal")
+    expect screen.ends_with("You got 1 of 1 round right.\n")
+  })
+}
+
+test "turning no coin is a mistake" with scenarios {
+  with_tool(() => {
+    screen = pupil.sit_through("practice --role turn --rounds 2", (index, answer) => {
+      if index == 1 { "none" } else { answer }
+    })
+
+    expect screen.contains("you always turn one coin") and not screen.contains("You walk in")
+    expect screen.ends_with("You got 1 of 2 rounds right.\n")
+  })
+}
+
+test "stopping or running out of input scores only the finished rounds" with scenarios {
+  with_tool(() => {
+    expect output_of("practice", "?\n?\n?\nq\n").ends_with("You got 0 of 1 round right.\n")
+    expect output_of("practice", "").ends_with("You got 0 of 0 rounds right.\n")
+    expect run_command("practice", input: [0xff, '\n']).stdout.contains("Type a number")
+  })
+}
+
+test "a seed deals the same trays again" with scenarios {
+  with_tool(() => {
+    expect output_of("practice --seed 5") == output_of("practice --seed 5")
+    expect output_of("practice --seed 5") != output_of("practice --seed 6")
+  })
+}
+
+test "practice refuses a tray that the trick can't use" with scenarios {
+  with_tool(() => {
+    expect_refused("practice --coins 6", "2, 4, 8, 16, 32 or 64")
+    expect_refused("practice --rounds 0", "--rounds")
   })
 }

@@ -61,10 +61,9 @@ pub fn Round.is_right(self, question: Question, answer: Int) -> Bool {
   }
 
   prove if 0 <= answer < 64 {
-    (trick.read(trick.turn(@tray.heads, answer)) == @secret)
-      == (answer == trick.coin_to_turn(@tray.heads, @secret))
+    trick.read(trick.turn(@tray.heads, answer)) == trick.read(@tray.heads) ^ answer
   } by {
-    trick.only_one_coin_works(@tray.heads, @secret, answer)
+    trick.a_turn_combines_its_position(@tray.heads, answer)
   }
 
   answer == @right_answer(question)

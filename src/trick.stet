@@ -82,8 +82,9 @@ pub inline fn turn(heads: Heads, coin: Number) -> Heads {
 // If the tray already spells the secret, this is coin 0, which no mask covers.
 pub inline fn coin_to_turn(heads: Heads, secret: Number) -> Number { read(heads) ^ secret }
 
-pub proof fn only_one_coin_works(heads: Heads, secret: Number, coin: Number) {
-  claim (read(turn(heads, coin)) == secret) == (coin == coin_to_turn(heads, secret)) by bits
+// This is why the trick works, and why no other coin would do.
+pub proof fn a_turn_combines_its_position(heads: Heads, coin: Number) {
+  claim read(turn(heads, coin)) == read(heads) ^ coin by bits
 }
 
 // Returns the tray as the first conjuror leaves it.

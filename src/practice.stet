@@ -1,0 +1,35 @@
+// A run of practice rounds, with a score at the end.
+import cli
+import ./quiz { Role }
+import ./session { Session }
+import ./tray { CoinCount }
+
+type RoundCount = Int where it >= 1
+
+pub data Options {
+  role: Role?,             // practice just one role, and not both in turn
+  coins: CoinCount = 64,   // the size of the tray: 2, 4, 8, 16, 32 or 64
+  rounds: RoundCount = 6,  // how many trays to deal
+  guided: Bool,            // also ask for the count under each mask
+  seed: u64?,              // deal the same trays again
+}
+
+pub Options is cli.Cli { role as "--role" }
+
+pub fn run(edit learner: Session, options: Options) {
+  Console.print(session.instructions)
+  var finished = 0, right = 0
+  while finished < options.rounds {
+    role: Role = options.role else (if finished % 2 == 0 { :read } else { :turn })
+    Console.print("\nRound {finished + 1} of {options.rounds}")
+    match learner.play(learner.deal(role, options.coins), options.guided) {
+      :right => right += 1
+      :missed => {}
+      :stopped => break
+    }
+
+    finished += 1
+  }
+
+  Console.print("\nYou got {right} of {finished.with_noun("round", "rounds")} right.")
+}

@@ -1,0 +1,58 @@
+// A pupil for the tests, who sees only the screen and calls none of the program's code. It works
+// coin by coin.
+import server/scenarios { start_command }
+
+// Runs a command to its end, and returns what it printed. `reply` gets each question's index and
+// the pupil's answer to it, and returns what to type.
+pub fn sit_through(arguments: Str, reply: fn(Int, Str) -> Text) -> Text {
+  process = start_command(arguments)
+  var asked = 0
+  while process.wait_for_exit(1s) is none {
+    process.type_text("{reply(asked, answer_to(process.stdout()))}\n")
+    asked += 1
+  }
+
+  expect process.exit_code() == 0 and process.stderr() == ""
+  process.stdout()
+}
+
+fn answer_to(screen: Str) -> Text {
+  lines = screen.lines()
+  question = lines[lines.size - 1]
+  scene = lines.find_last_where(line => line.ends_with("see:") or line.ends_with("lays out:"))
+    else panic("no tray was dealt")
+
+  heads = heads_drawn(lines[scene + 3..])
+  var spelled = 0
+  for coin in heads { spelled ^= coin }
+
+  if question.starts_with("How many heads") {
+    weight = number_in(question)
+    return "{heads.count(coin => (coin & weight) != 0)}"
+  }
+
+  if question.starts_with("What number") { return "{spelled}" }
+  if question.starts_with("Which coin") { return "{spelled ^ number_in(lines[scene])}" }
+
+  expect question == "What is the secret called? "
+  colors = "black red orange yellow green blue purple white".words().list()
+  animals = "ant bear cat dog eel fox goat hare".words().list()
+  "{colors[spelled / 8]} {animals[spelled % 8]}"
+}
+
+// Returns the positions of the heads, in the rows down to the first blank line.
+fn heads_drawn(rows: [Str]) -> List<Int> {
+  var heads = List<Int>()
+  for row in rows {
+    if row.is_blank() { break }
+    for column, face in row.words().list()[1..] {
+      if face == "●" { heads.push(number_in(row) + column) }
+    }
+  }
+
+  heads
+}
+
+fn number_in(line: Str) -> Int {
+  line.bytes.filter(byte => byte.is_digit()).parse_digits(10) else panic("no number in the line")
+}

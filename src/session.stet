@@ -1,0 +1,76 @@
+// The conversation with a learner, a line at a time.
+import io
+import random
+import ./drawing
+import ./feedback
+import ./quiz { Question, Role, Round }
+import ./secrets
+import ./tray { CoinCount }
+
+pub const instructions = """
+  {drawing.head} is heads and {drawing.tail} is tails. A coin's number is its row's plus its column's.
+  Type ? to be shown a step, or q to stop.
+  """
+
+pub type Session { input: io.Reader, rng: random.Rng }
+
+pub fn Session.new(seed: u64) -> Session { Session { input: io.stdin(), rng: random.new(seed) } }
+
+// How a round, or one step of it, ended. A round is right only if all of its steps were.
+pub type Outcome = right | missed | stopped
+
+pub fn Session.deal(edit self, role: Role, coins: CoinCount) -> Round {
+  quiz.deal(edit @rng, role, coins)
+}
+
+pub fn Session.play(edit self, round: Round, is_guided: Bool) -> Outcome {
+  Console.print("{scene(round)}\n\n{drawing.whole(round.tray)}")
+  var outcome = Outcome.right
+  for question in round.questions(is_guided) {
+    match @ask(round, question) {
+      :right => {}
+      :missed => outcome = :missed
+      :stopped => return :stopped
+    }
+  }
+
+  outcome
+}
+
+fn scene(round: Round) -> Text {
+  match round.role {
+    :read => "Your partner has turned a coin. You walk in and see:"
+    :turn =>
+      "The audience whispers \"{secrets.name(round.secret)}\" ({round.secret}), and lays out:"
+  }
+}
+
+fn Session.ask(edit self, round: Round, question: Question) -> Outcome {
+  loop {
+    Stdout.write("\n{question.prompt()} ")
+    line = @input.read_line() else {
+      Console.print("")
+      return :stopped
+    }
+
+    match question.parse_reply(line.utf8_lossy()) {
+      :answer(answer) if round.is_right(question, answer) => {
+        Console.print("Right.")
+        return :right
+      }
+      :answer(answer) => return miss(feedback.correction(round, question, answer))
+      :no_coin => return miss(feedback.no_coin_turned(round))
+      :show_me => return miss("\n{feedback.solution(round, question)}")
+      :quit => return :stopped
+      :unclear => {
+        wanted = if question is :name { "a color and an animal" } else { "a number" }
+        Console.print("Type {wanted}, ? to be shown, or q to stop.")
+      }
+    }
+  }
+}
+
+fn miss(explanation: Str) -> Outcome {
+  Console.print(explanation)
+  :missed
+}
