@@ -17,7 +17,7 @@ pub fn solution(round: Round, question: Question) -> Text {
     :coin => """
       {working.exclusive_or(tray, round.secret)}
 
-      Keep the columns that differ, and turn coin {tray.coin_to_turn(round.secret)}.
+      Put a 1 wherever the tray and the secret differ, and turn coin {tray.coin_to_turn(round.secret)}.
       """
   }
 }

@@ -39,7 +39,7 @@ test "a wrong coin shows what the partner would read, and the columns" {
           secret  1  1  0  = 6
           coin    0  1  0  = 2
 
-    Keep the columns that differ, and turn coin 2.
+    Put a 1 wherever the tray and the secret differ, and turn coin 2.
     """
 }
 

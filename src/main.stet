@@ -1,5 +1,6 @@
 import cli
 import io
+import ./lessons
 import ./practice
 import ./secrets
 import ./self_check
@@ -9,11 +10,17 @@ import ./working
 
 // Teaches two conjurors to pass a secret by turning over one coin.
 type Command =
+  | learn(Learn)                    // take the lessons, from 2 coins up to 64
   | practice(practice.Options)      // be dealt trays, and have your answers checked
   | read(tray: Tray)                // show how to read a tray, such as TTHHTHTT
   | turn(tray: Tray, secret: Text)  // show how to pass a secret, such as black-fox or 5
   | secrets                         // list the secrets and their numbers
   | check(Check)                    // try random trays against every secret
+
+data Learn {
+  lesson: lessons.Lesson = 1,  // the lesson to start from
+  seed: u64?,                  // deal the same trays again
+}
 
 data Check {
   trays: self_check.TrayCount = 10_000_000,  // how many trays to try
@@ -50,6 +57,10 @@ fn check(options: Check) -> u8 {
 // Returns the exit code.
 fn run(command: Command) -> u8 {
   match command {
+    :learn(options) => {
+      var learner = Session(seed_or_random(options.seed))
+      lessons.run(edit learner, options.lesson)
+    }
     :practice(options) => {
       var learner = Session(seed_or_random(options.seed))
       practice.run(edit learner, options)

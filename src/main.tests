@@ -24,8 +24,8 @@ test "read names the secret" with scenarios {
 
 test "turn takes a secret by name or by number" with scenarios {
   with_tool(() => {
-    expect output_of("turn TTHHTHTT black-goat").ends_with("Turn coin 2, which leaves TTTHTHTT.\n")
-    expect output_of("turn TTHHTHTT 4").ends_with("Turn coin 0, which leaves HTHHTHTT.\n")
+    expect output_of("turn TTHHTHTT black-goat").ends_with("Turn coin 2, which leaves:\nTTTHTHTT\n")
+    expect output_of("turn TTHHTHTT 4").ends_with("Turn coin 0, which leaves:\nHTHHTHTT\n")
   })
 }
 
@@ -113,5 +113,34 @@ test "practice refuses a tray that the trick can't use" with scenarios {
   with_tool(() => {
     expect_refused("practice --coins 6", "2, 4, 8, 16, 32 or 64")
     expect_refused("practice --rounds 0", "--rounds")
+  })
+}
+
+test "a pupil who makes no mistake passes all six lessons" with scenarios {
+  with_tool(() => {
+    screen = pupil.sit_through("learn", (_, answer) => answer)
+    expect screen.count("You've passed lesson") == 6 and screen.count("\nDrill ") == 24
+    expect screen.contains("ready for an audience")
+    expect screen.lines().all(line => line.char_count() <= 80)
+  })
+}
+
+test "a missed drill is dealt again" with scenarios {
+  with_tool(() => {
+    // The first two replies are the presses of Enter.
+    screen = pupil.sit_through("learn --lesson 6", (index, answer) => {
+      if index == 2 { "99" } else { answer }
+    })
+
+    expect screen.count("Drill 1 of 4") == 2 and screen.count("\nDrill ") == 5
+    expect screen.count("You've passed lesson") == 1
+  })
+}
+
+test "a learner who stops is told how to carry on" with scenarios {
+  with_tool(() => {
+    screen = output_of("learn --lesson 3", each("", "q\n", "\nq\n", "\n\n?\nq\n"))
+    expect screen.ends_with("run: onecoin learn --lesson 3\n") and not screen.contains("passed")
+    expect_refused("learn --lesson 7", "--lesson")
   })
 }

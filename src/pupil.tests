@@ -19,6 +19,8 @@ pub fn sit_through(arguments: Str, reply: fn(Int, Str) -> Text) -> Text {
 fn answer_to(screen: Str) -> Text {
   lines = screen.lines()
   question = lines[lines.size - 1]
+  if question.starts_with("Press Enter") { return "" }
+
   scene = lines.find_last_where(line => line.ends_with("see:") or line.ends_with("lays out:"))
     else panic("no tray was dealt")
 

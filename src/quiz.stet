@@ -87,12 +87,13 @@ pub fn Question.prompt(self) -> Text {
   }
 }
 
-pub type Reply = answer(Int) | no_coin | show_me | quit | unclear
+pub fn is_quit(line: Str) -> Bool { line.trim().lower_ascii() is "q" | "quit" }
+
+pub type Reply = answer(Int) | no_coin | show_me | unclear
 
 // A number that's too large for the tray is still an answer, since it shows a slip in the working.
 pub fn Question.parse_reply(self, line: Str) -> Reply {
   text = line.trim().lower_ascii()
-  if text == "q" or text == "quit" { return :quit }
   if text == "?" { return :show_me }
   if text == "none" and self is :coin { return :no_coin }
 

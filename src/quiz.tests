@@ -31,6 +31,6 @@ test "replies" {
   expect Question.name.parse_reply("Green cat") == :answer(34)
   expect Question.name.parse_reply("34") == :unclear
   expect Question.number.parse_reply(each("", "-1", "none", "red ant", "9".repeat(30))) == :unclear
-  expect Question.number.parse_reply(each("q", "QUIT")) == :quit
+  expect is_quit(each("q", " QUIT")) and not is_quit("")
   expect Question.number.parse_reply("?") == :show_me
 }

@@ -47,13 +47,8 @@ fn scene(round: Round) -> Text {
 
 fn Session.ask(edit self, round: Round, question: Question) -> Outcome {
   loop {
-    Stdout.write("\n{question.prompt()} ")
-    line = @input.read_line() else {
-      Console.print("")
-      return :stopped
-    }
-
-    match question.parse_reply(line.utf8_lossy()) {
+    line = @prompt(question.prompt()) else return :stopped
+    match question.parse_reply(line) {
       :answer(answer) if round.is_right(question, answer) => {
         Console.print("Right.")
         return :right
@@ -61,13 +56,27 @@ fn Session.ask(edit self, round: Round, question: Question) -> Outcome {
       :answer(answer) => return miss(feedback.correction(round, question, answer))
       :no_coin => return miss(feedback.no_coin_turned(round))
       :show_me => return miss("\n{feedback.solution(round, question)}")
-      :quit => return :stopped
       :unclear => {
         wanted = if question is :name { "a color and an animal" } else { "a number" }
         Console.print("Type {wanted}, ? to be shown, or q to stop.")
       }
     }
   }
+}
+
+// Waits for any line, and returns false if the learner stopped.
+pub fn Session.carries_on(edit self, invitation: Str) -> Bool { @prompt(invitation) is not none }
+
+// Returns none if the learner typed q, or the input has ended.
+fn Session.prompt(edit self, text: Str) -> Text? {
+  Stdout.write("\n{text} ")
+  bytes = @input.read_line() else {
+    Console.print("")
+    return none
+  }
+
+  line = bytes.utf8_lossy()
+  if quiz.is_quit(line) { none } else { line }
 }
 
 fn miss(explanation: Str) -> Outcome {

@@ -15,11 +15,12 @@ pub fn of_turning(tray: Tray, secret: Number) -> Text {
   """
     {of_spelling(tray)}
 
-    To pass {secrets.name(secret)}, which is secret {secret}, keep the columns that differ:
+    To pass {secrets.name(secret)}, which is secret {secret}, put a 1 wherever the two differ:
 
     {exclusive_or(tray, secret)}
 
-    Turn coin {coin}, which leaves {tray.turned(coin)}.
+    Turn coin {coin}, which leaves:
+    {tray.turned(coin)}
     """
 }
 

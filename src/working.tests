@@ -10,14 +10,15 @@ test "the whole working for a turn" {
 
     Add up the odd masks: the tray spells 1 + 2 = 3.
 
-    To pass black bear, which is secret 1, keep the columns that differ:
+    To pass black bear, which is secret 1, put a 1 wherever the two differ:
 
                   2  1
           tray    1  1  = 3
           secret  0  1  = 1
           coin    1  0  = 2
 
-    Turn coin 2, which leaves THTT.
+    Turn coin 2, which leaves:
+    THTT
     """
 }
 
@@ -28,6 +29,6 @@ test "a sum of fewer than two masks is put in words" {
 
 test "the reader names the secret that was passed" (word: u64, secret: Number) {
   left = Tray(64, trick.conjure(word, secret))
-  expect of_turning(Tray(64, word), secret).ends_with("which leaves {left}.")
+  expect of_turning(Tray(64, word), secret).ends_with("which leaves:\n{left}")
   expect of_reading(left).ends_with("Secret {secret} is {secrets.name(secret)}.")
 }
