@@ -2,9 +2,29 @@
 # Tries the built program, $PROGRAM. It runs in an empty folder.
 set -eu
 
-"$PROGRAM" read 0x2c | grep -F 'spells 4'
+# The tray that one conjuror leaves is the other's to read.
+for secret in $(seq 0 63); do
+  left=$("$PROGRAM" turn 0x9e3779b97f4a7c15 "$secret" | tail -n 1)
+  "$PROGRAM" read "$left" | grep -q "^Secret $secret is"
+done
 
 # The self-check at its usual size, in the machine code that ships.
 "$PROGRAM" check > out
 grep -F 'Tried 10,000,000 trays' out
 grep -F 'All is well' out
+
+# A question has to reach the learner before the program waits for the answer.
+mkfifo answers
+"$PROGRAM" practice --coins 8 --rounds 1 --seed 1 < answers > out &
+trainer=$!
+exec 3> answers
+tries=0
+until grep -qF 'What number does the tray spell?' out; do
+  tries=$((tries + 1))
+  [ "$tries" -lt 300 ] || { echo "no question was asked"; exit 1; }
+  sleep 0.1
+done
+printf '4\r\nblack eel' >&3
+exec 3>&-
+wait "$trainer"
+grep -F 'You got 1 of 1 round right.' out
