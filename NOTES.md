@@ -15,3 +15,14 @@
 5. A right answer is never marked wrong, and a wrong one is never marked right.
 6. When I go wrong, I'm shown the masks that I got wrong, and none that I got right.
 7. The self-check only says that all is well if every tray that it counted passed every secret.
+
+## Other rules
+- Each step of a round is put right before the next is asked, so one slip is only reported once.
+- A round counts as right only if every step was right the first time. Asking to be shown is a miss.
+- A reply that can't be understood is asked for again, and costs nothing. A number that's too large
+  for the tray is a wrong answer, and so is "none" for the coin.
+- In a round, the reader has to give the secret's name, and not its number.
+- A lesson is passed by four right rounds: reading and turning with the masks counted one by one,
+  and then both without. A missed round is dealt again on a new tray.
+- The end of input stops a session as `q` does, with exit code 0. An unfinished round isn't scored.
+- A tray of n coins passes the first n secrets. Every tray and every secret is equally likely.
