@@ -13,6 +13,74 @@ fn trays_of(seed: u64, count: Int) -> List<Heads> {
   trays
 }
 
+// The self-check as SPEC.md describes it, one tray and one secret at a time.
+fn plain_run(
+  count: TrayCount,
+  seed: u64,
+  read: pure fn(Heads) -> Number,
+  conjure: pure fn(Heads, Number) -> Heads,
+) -> Report {
+  failed = trays_of(seed, count).filter(heads => {
+    var passed = read(heads) == trick.read_coin_by_coin(heads)
+    for secret in 0..64 {
+      left = conjure(heads, secret)
+      passed = passed and (left ^ heads).count_ones() == 1 and read(left) == secret
+    }
+
+    not passed
+  })
+
+  Report { trays: count, failures: failed.size, first_failure: failed.first() }
+}
+
+type Mistake = misread | no_coin | two_coins | wrong_coin
+
+// A mistake that's only made on some trays, and by the conjuror only for one secret.
+data Slip { mistake: Mistake, coins: [Number; 3], secret: Number }
+
+fn Slip.strikes(self, heads: Heads) -> Bool { @coins.all(coin => trick.is_heads(heads, coin)) }
+
+fn Slip.read(self, heads: Heads) -> Number {
+  // It has to be rare, or one of its 64 turns would show it up on every tray.
+  is_misread = @mistake is :misread and heads % 101 == u64(@secret)
+  true_read(heads) ^ if is_misread { @coins[0] } else { 0 }
+}
+
+fn Slip.conjure(self, heads: Heads, secret: Number) -> Heads {
+  left = true_conjure(heads, secret)
+  if secret != @secret or not @strikes(heads) { return left }
+  match @mistake {
+    :misread => left
+    :no_coin => heads
+    :two_coins => left ^ 1
+    :wrong_coin => trick.turn(heads, @coins[0])
+  }
+}
+
+fn expect_plain_report(count: TrayCount, seed: u64, slip: Slip) {
+  expect run_on(
+    count,
+    seed,
+    heads => slip.read(heads),
+    (heads, secret) => slip.conjure(heads, secret),
+  )
+    == plain_run(
+      count,
+      seed,
+      heads => slip.read(heads),
+      (heads, secret) => slip.conjure(heads, secret),
+    )
+}
+
+test "it reports what a plain check does, whatever the slip" (count: u8, seed: u64, slip: Slip) {
+  expect_plain_report(Int(count) + 1, seed, slip)
+}
+
+test "it reports what a plain check does, across batches" {
+  slip = Slip { mistake: each(Mistake.all), coins: [5, 33, 62], secret: 41 }
+  expect_plain_report(batch_size + 77, 1, slip)
+}
+
 test "it tries as many trays as it's asked to" {
   trays = each(1, lanes - 1, lanes, lanes + 1, batch_size + 1)
   expect run(trays, 7) == Report { trays }
