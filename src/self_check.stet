@@ -1,15 +1,13 @@
 // Tries the trick on random trays, each against every secret, on all cores.
 import parallel
 import random
+import ./side_by_side { Numbers, Trays, lanes }
 import ./trick { Heads, Number }
 
 pub type TrayCount = Int where it >= 1
 
-// This many trays are tried side by side, one in each vector lane.
-const lanes = 32
-
 // Each batch has its own generator, so a seed gives the same trays on any number of cores.
-const batch_size = 128 * lanes
+const batch_size = 4096
 const parts = 256
 
 pub data Report { trays: Int = 0, failures: Int = 0, first_failure: Heads? = none }
@@ -29,15 +27,20 @@ pub fn Report.verdict(self) -> Text {
 }
 
 pub fn run(trays: TrayCount, seed: u64) -> Report {
-  run_on(trays, seed, heads => trick.read(heads), (heads, secret) => trick.conjure(heads, secret))
+  run_on(
+    trays,
+    seed,
+    group => side_by_side.read(group),
+    (heads, spelled, secret) => trick.conjure_having_read(heads, spelled, secret),
+  )
 }
 
 // The two roles are parameters, so that tests can see a faulty one caught.
 fn run_on(
   trays: TrayCount,
   seed: u64,
-  read: pure fn(Heads) -> Number,
-  conjure: pure fn(Heads, Number) -> Heads,
+  read: pure fn(Trays) -> Numbers,
+  conjure: pure fn(Heads, Number, Number) -> Heads,
 ) -> Report {
   parallel.fold(
     (trays - 1) / batch_size + 1,
@@ -55,8 +58,8 @@ fn run_on(
 simd fn try_batch(
   edit rng: random.Rng,
   size: Int,
-  read: pure fn(Heads) -> Number,
-  conjure: pure fn(Heads, Number) -> Heads,
+  read: pure fn(Trays) -> Numbers,
+  conjure: pure fn(Heads, Number, Number) -> Heads,
 ) -> Report {
   var report = Report {}, row = [u64(0); lanes]
   for first in 0..size by lanes {
@@ -75,21 +78,26 @@ simd fn try_batch(
 
 // Returns a word for each tray, which is 0 only if the tray broke no rule. It has no branches.
 inline fn faults_of(
-  row: [Heads; lanes],
-  read: pure fn(Heads) -> Number,
-  conjure: pure fn(Heads, Number) -> Heads,
+  row: Trays,
+  read: pure fn(Trays) -> Numbers,
+  conjure: pure fn(Heads, Number, Number) -> Heads,
 ) -> [u64; lanes] {
-  var faults = [u64(0); lanes]
+  spelled = read(row)
+  var faults = [u64(0); lanes], misread = [u8(0); lanes], numbers = [u64(0); lanes]
+  for k in 0..lanes { numbers[k] = u64(spelled[k]) }
   for k in 0..lanes {
-    faults[k] = u64(read(row[k]) ^ trick.read_coin_by_coin(row[k]))
+    faults[k] = numbers[k] ^ u64(trick.read_coin_by_coin(row[k]))
   }
 
   for secret in 0..64 {
-    for k in 0..lanes {
-      left = conjure(row[k], secret)
-      faults[k] |= unless_one_bit(left ^ row[k]) | u64(read(left) ^ secret)
-    }
+    var left = [u64(0); lanes]
+    for k in 0..lanes { left[k] = conjure(row[k], Int(numbers[k] & 63), secret) }
+    for k in 0..lanes { faults[k] |= unless_one_bit(left[k] ^ row[k]) }
+    named = read(left)
+    for k in 0..lanes { misread[k] |= named[k] ^ u8(secret) }
   }
+
+  for k in 0..lanes { faults[k] |= u64(misread[k]) }
 
   faults
 }

@@ -1,12 +1,29 @@
+import arrays
+
 fn true_read(heads: Heads) -> Number { trick.read(heads) }
 
 fn true_conjure(heads: Heads, secret: Number) -> Heads { trick.conjure(heads, secret) }
+
+// Runs the self-check on roles that are written for one tray at a time.
+fn run_with(
+  count: TrayCount,
+  seed: u64,
+  read: pure fn(Heads) -> Number,
+  conjure: pure fn(Heads, Number) -> Heads,
+) -> Report {
+  run_on(
+    count,
+    seed,
+    trays => arrays.map(trays, heads => u8(read(heads))),
+    (heads, _, secret) => conjure(heads, secret),
+  )
+}
 
 // Returns the trays that a seed deals, in order.
 fn trays_of(seed: u64, count: Int) -> List<Heads> {
   var trays = List<Heads>(), rng = random.new(0)
   for index in 0..count {
-    if index % batch_size == 0 { rng = random.stream(seed, index / batch_size) }
+    if index % 4096 == 0 { rng = random.stream(seed, index / 4096) }
     trays.push(rng.next())
   }
 
@@ -58,7 +75,7 @@ fn Slip.conjure(self, heads: Heads, secret: Number) -> Heads {
 }
 
 fn expect_plain_report(count: TrayCount, seed: u64, slip: Slip) {
-  expect run_on(
+  expect run_with(
     count,
     seed,
     heads => slip.read(heads),
@@ -87,7 +104,7 @@ test "it tries as many trays as it's asked to" {
 }
 
 test "it catches a conjuror who turns nothing when the tray already spells the secret" {
-  report = run_on(40, 7, true_read, (heads, secret) => {
+  report = run_with(40, 7, true_read, (heads, secret) => {
     if true_read(heads) == secret { heads } else { true_conjure(heads, secret) }
   })
 
@@ -95,7 +112,7 @@ test "it catches a conjuror who turns nothing when the tray already spells the s
 }
 
 test "it catches a conjuror who turns two coins" {
-  report = run_on(40, 7, true_read, (heads, secret) => {
+  report = run_with(40, 7, true_read, (heads, secret) => {
     true_conjure(heads, secret) ^ u64(true_read(heads) != secret)
   })
 
@@ -103,15 +120,19 @@ test "it catches a conjuror who turns two coins" {
 }
 
 test "it catches masks that pass every secret, but disagree with going coin by coin" {
-  report =
-    run_on(40, 7, heads => true_read(heads) ^ 1, (heads, secret) => true_conjure(heads, secret ^ 1))
+  report = run_with(
+    40,
+    7,
+    heads => true_read(heads) ^ 1,
+    (heads, secret) => true_conjure(heads, secret ^ 1),
+  )
 
   expect report.failures == 40
 }
 
 test "it catches one wrong coin, for any one secret" {
   wrong = each(0..64)
-  report = run_on(1, 7, true_read, (heads, secret) => {
+  report = run_with(1, 7, true_read, (heads, secret) => {
     true_conjure(heads, if secret == wrong { secret ^ 1 } else { secret })
   })
 
@@ -121,7 +142,7 @@ test "it catches one wrong coin, for any one secret" {
 test "it counts the trays that fail and names the first, across batches" {
   count = batch_size + 100
   faulty = trays_of(7, count).filter(heads => heads % 16 == 0)
-  report = run_on(count, 7, true_read, (heads, secret) => {
+  report = run_with(count, 7, true_read, (heads, secret) => {
     if heads % 16 == 0 { heads } else { true_conjure(heads, secret) }
   })
 

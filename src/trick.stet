@@ -39,24 +39,55 @@ pub fn heads_under(heads: Heads, mask: Mask) -> Int {
 
 // Returns the number that the parities under the six masks spell.
 //
-// Each step folds the coins under one mask onto their neighbors outside it. In the end, bit 2^m has
-// collected exactly the coins under mask m. Unlike six counts of bits, this runs in vector lanes on
-// any processor.
+// Two coins that the same masks cover can be combined by exclusive or, without changing a parity.
+// So once a mask's parity is known, the coins under it are folded onto the rest. The word gets
+// narrower as it goes, which lets a vector hold more trays (side_by_side.stet).
 pub inline fn read(heads: Heads) -> Number {
-  claim result == read_coin_by_coin(heads) by bits
+  tested claim result == read_coin_by_coin(heads)
 
-  var word = heads
-  word ^= (word & masks[0]) >> 1
-  word ^= (word & masks[1]) >> 2
-  word ^= (word & masks[2]) >> 4
-  word ^= (word & masks[3]) >> 8
-  word ^= (word & masks[4]) >> 16
-  word ^= (word & masks[5]) >> 32
+  rows = fold_in_half(heads).le_bytes()
+  read_folded(rows[0], rows[1], rows[2], rows[3])
+}
 
-  // This moves bits 1, 2, 4, 8, 16 and 32 down to bits 0 to 5.
-  low = ((word >> 1) & 3) | ((word >> 2) & 4)
-  high = ((word >> 5) & 8) | ((word >> 12) & 16) | ((word >> 27) & 32)
-  Int(low | high)
+// Folds the four rows under mask 32 onto the other four. No mask covers coin 0, so its bit is free
+// to carry the parity under mask 32.
+pub inline fn fold_in_half(heads: Heads) -> u32 {
+  covered = u32(heads >> 32)
+  ((u32.wrap(heads) ^ covered) & ~1) | (u32(covered.count_ones()) & 1)
+}
+
+// Finishes reading a tray from the four rows that `fold_in_half` leaves.
+pub inline fn read_folded(row0: u8, row1: u8, row2: u8, row3: u8) -> Number {
+  under_8 = row1 ^ row3
+  under_16 = row2 ^ row3
+  columns = row0 ^ ((row1 ^ under_16) & ~1)
+
+  by_rows = odd_adds_8[under_8.count_ones()] ^ odd_adds_16[under_16.count_ones()]
+  Int(by_rows ^ left_columns[columns & 15] ^ right_columns[columns >> 4])
+}
+
+// Each table has 16 bytes, so that a vector of lookups is one instruction. Bit 0 of the left
+// columns is the parity under mask 32.
+const odd_adds_8: [u8; 16] = table_of(count => 8 * (count % 2))
+const odd_adds_16: [u8; 16] = table_of(count => 16 * (count % 2))
+const left_columns: [u8; 16] = table_of(coins => read_mask_by_mask(u64(coins)) | (32 * (coins % 2)))
+const right_columns: [u8; 16] = table_of(coins => read_mask_by_mask(u64(coins) << 4))
+
+type Nibble = Int where 0 <= it < 16
+
+fn table_of(entry: fn(Nibble) -> Number) -> [u8; 16] {
+  var entries = [u8(0); 16]
+  for index in 0..16 { entries[index] = u8(entry(index)) }
+  entries
+}
+
+fn read_mask_by_mask(heads: Heads) -> Number {
+  var number: Number = 0
+  for mask in 0..6 {
+    if (heads & masks[mask]).count_ones() % 2 == 1 { number |= weight(mask) }
+  }
+
+  number
 }
 
 // The slow and obvious way, which `read` is checked against. It must not use the masks.
@@ -92,5 +123,10 @@ pub inline fn conjure(heads: Heads, secret: Number) -> Heads {
   claim (result ^ heads).count_ones() == 1 by bits
   claim read(result) == secret by bits
 
-  turn(heads, coin_to_turn(heads, secret))
+  conjure_having_read(heads, read(heads), secret)
+}
+
+// The same, for a conjuror who has already read the tray, and found that it spells this number.
+pub inline fn conjure_having_read(heads: Heads, spelled: Number, secret: Number) -> Heads {
+  turn(heads, spelled ^ secret)
 }
