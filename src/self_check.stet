@@ -1,10 +1,13 @@
 // Tries the trick on random trays, each against every secret, on all cores.
+import hint
+import masks
 import parallel
 import random
 import ./side_by_side { Numbers, Trays, lanes }
 import ./trick { Heads, Number }
 
 pub type TrayCount = Int where it >= 1
+type LaneCount = Int where 1 <= it <= lanes
 
 // Each batch has its own generator, so a seed gives the same trays on any number of cores.
 const batch_size = 4096
@@ -61,50 +64,82 @@ simd fn try_batch(
   read: pure fn(Trays) -> Numbers,
   conjure: pure fn(Heads, Number, Number) -> Heads,
 ) -> Report {
-  var report = Report {}, row = [u64(0); lanes]
+  var report = Report {}, trays = [u64(0); lanes]
   for first in 0..size by lanes {
-    for k in 0..lanes { row[k] = rng.next() }
-    faults = faults_of(row, read, conjure)
+    for k in 0..lanes { trays[k] = rng.next() }
 
-    // The last row may have more lanes than there are trays left.
-    for k in 0..min(lanes, size - first) {
-      report.trays += 1
-      if faults[k] != 0 { report.add(Report { failures: 1, first_failure: row[k] }) }
-    }
+    // The last group may have more lanes than there are trays left.
+    count = min(lanes, size - first)
+    failed = failures_among(trays, count, read, conjure)
+    first_failure = if failed == 0 { none } else { some(trays[failed.trailing_zeros()]) }
+    report.add(Report { trays: count, failures: failed.count_ones(), first_failure })
   }
 
   report
 }
 
-// Returns a word for each tray, which is 0 only if the tray broke no rule. It has no branches.
-inline fn faults_of(
-  row: Trays,
+// Returns a bit for each tray, which is set if the tray broke a rule.
+inline fn failures_among(
+  trays: Trays,
+  count: LaneCount,
   read: pure fn(Trays) -> Numbers,
   conjure: pure fn(Heads, Number, Number) -> Heads,
-) -> [u64; lanes] {
-  spelled = read(row)
-  var faults = [u64(0); lanes], misread = [u8(0); lanes], numbers = [u64(0); lanes]
-  for k in 0..lanes { numbers[k] = u64(spelled[k]) }
-  for k in 0..lanes {
-    faults[k] = numbers[k] ^ u64(trick.read_coin_by_coin(row[k]))
+) -> u64 {
+  spelled = read(trays)
+  var expected = [u8(0); lanes]
+  for k in 0..lanes { expected[k] = u8(trick.read_coin_by_coin(trays[k])) }
+  var failed = masks.bitmask_x64(k => spelled[k] != expected[k])
+
+  for first in 0..count by 8 {
+    var eight = [u64(0); 8], numbers = [Number(0); 8]
+    for k in 0..8 { eight[k] = trays[first + k] }
+    for k in 0..8 { numbers[k] = spelled[first + k] }
+    failed |= u64(try_every_secret(eight, numbers, read, conjure)) << first
   }
 
-  for secret in 0..64 {
-    var left = [u64(0); lanes]
-    for k in 0..lanes { left[k] = conjure(row[k], Int(numbers[k] & 63), secret) }
-    for k in 0..lanes { faults[k] |= unless_one_bit(left[k] ^ row[k]) }
-    named = read(left)
-    for k in 0..lanes { misread[k] |= named[k] ^ u8(secret) }
-  }
-
-  for k in 0..lanes { faults[k] |= u64(misread[k]) }
-
-  faults
+  failed & (u64.max_value() >> (lanes - count))
 }
 
-// Returns 0 only if exactly one bit is set. Few processors can count bits in vector lanes.
-inline fn unless_one_bit(word: u64) -> u64 {
-  claim (result == 0) == (word.count_ones() == 1) by bits
+// Turns and reads each of eight trays for all 64 secrets, and returns a bit for each that failed.
+//
+// The lanes hold the eight trays with eight secrets each. All the loops are unrolled, so secrets
+// that lead to the same column or the same row share the work of finding it.
+simd fn try_every_secret(
+  trays: [Heads; 8],
+  spelled: [Number; 8],
+  read: pure fn(Trays) -> Numbers,
+  conjure: pure fn(Heads, Number, Number) -> Heads,
+) -> u8 {
+  hint.no_inline()  // Eight copies would be more code than the processor can keep decoded.
 
-  (word & (word -% 1)) | u64(word == 0)
+  var misturned = [u64(0); 8], misread = [u8(0); lanes]
+  for animal in 0..8 {
+    var left = [u64(0); lanes]
+    for color in 0..8 {
+      secret = 8 * color + animal
+      for k in 0..8 {
+        left[8 * color + k] = conjure(trays[k], spelled[k], secret)
+        misturned[k] |= left[8 * color + k] ^ trays[k] ^ only_coin(spelled[k], secret)
+      }
+    }
+
+    named = read(left)
+    for k in 0..lanes { misread[k] |= named[k] ^ u8(k / 8 * 8 + animal) }
+  }
+
+  var failed = masks.bitmask_x64(k => misread[k] != 0)
+  failed |= failed >> 32
+  failed |= failed >> 16
+  failed |= failed >> 8
+  for k in 0..8 { failed |= u64(misturned[k] != 0) << k }
+  u8.wrap(failed)
+}
+
+// The difference that a turn has to make. It's worked out by column and then by row, as the real
+// conjuror does it, so that the compiler can settle the comparison as it builds. Keep it apart from
+// the conjuror's code, or one slip would change both.
+inline fn only_coin(spelled: Number, secret: Number) -> u64 {
+  tested claim result.count_ones() == 1
+
+  (u64(1) << ((spelled & 7) ^ (secret & 7))) << ((spelled & 56) ^ (secret & 56))
 }

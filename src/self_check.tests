@@ -14,7 +14,7 @@ fn run_with(
   run_on(
     count,
     seed,
-    trays => arrays.map(trays, heads => u8(read(heads))),
+    trays => arrays.map(trays, heads => side_by_side.NumberByte(read(heads))),
     (heads, _, secret) => conjure(heads, secret),
   )
 }

@@ -8,7 +8,8 @@ import ./trick { Heads }
 pub const lanes = 64
 
 pub type Trays = [Heads; lanes]
-pub type Numbers = [u8; lanes]
+pub type NumberByte = u8 where it < 64
+pub type Numbers = [NumberByte; lanes]
 
 // Takes the same two steps as `trick.read`. Between them it sorts the folded trays' bytes, so that
 // each of their four rows has a vector to itself.
@@ -32,7 +33,7 @@ pub inline fn read(trays: Trays) -> Numbers {
     for k in 0..lanes { rows[row][k] = quarters[k / 16][16 * row + k % 16] }
   }
 
-  var numbers = [u8(0); lanes]
+  var numbers = [NumberByte(0); lanes]
   for k in 0..lanes {
     numbers[k] = u8(trick.read_folded(rows[0][k], rows[1][k], rows[2][k], rows[3][k]))
   }

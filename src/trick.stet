@@ -10,6 +10,9 @@ pub type Number = Int where 0 <= it < 64
 // Mask m covers the coins whose position has bit m set, and decides bit m of what a tray spells.
 pub type Mask = Int where 0 <= it < 6
 
+type RowStart = Int where 0 <= it <= 56
+type Column = Int where 0 <= it < 8
+
 const masks: [u64; 6] = [
   0xaaaa_aaaa_aaaa_aaaa,
   0xcccc_cccc_cccc_cccc,
@@ -107,8 +110,17 @@ pub inline fn turn(heads: Heads, coin: Number) -> Heads {
     (is_heads(result, other) != is_heads(heads, other)) == (other == coin)
   } by bits
 
-  heads ^ (u64(1) << coin)
+  turn_at(heads, row_start(coin), column(coin))
 }
+
+inline fn turn_at(heads: Heads, row_start: RowStart, column: Column) -> Heads {
+  heads ^ ((u64(1) << column) << row_start)
+}
+
+// The first coin in this coin's row.
+inline fn row_start(coin: Number) -> RowStart { coin & 56 }
+
+inline fn column(coin: Number) -> Column { coin & 7 }
 
 // If the tray already spells the secret, this is coin 0, which no mask covers.
 pub inline fn coin_to_turn(heads: Heads, secret: Number) -> Number { read(heads) ^ secret }
@@ -127,6 +139,7 @@ pub inline fn conjure(heads: Heads, secret: Number) -> Heads {
 }
 
 // The same, for a conjuror who has already read the tray, and found that it spells this number.
+// Taking the row and the column apart lets the self-check share each between eight secrets.
 pub inline fn conjure_having_read(heads: Heads, spelled: Number, secret: Number) -> Heads {
-  turn(heads, spelled ^ secret)
+  turn_at(heads, row_start(spelled) ^ row_start(secret), column(spelled) ^ column(secret))
 }
