@@ -2,15 +2,16 @@
 import hint
 import masks
 import parallel
-import random
+import ./dealers { Dealers }
 import ./side_by_side { Numbers, Trays, lanes }
 import ./trick { Heads, Number }
 
 pub type TrayCount = Int where it >= 1
-type LaneCount = Int where 1 <= it <= lanes
 
 // Each batch has its own generator, so a seed gives the same trays on any number of cores.
+// A team is eight batches, which are dealt side by side.
 const batch_size = 4096
+const team_size = dealers.count * batch_size
 const parts = 256
 
 pub data Report { trays: Int = 0, failures: Int = 0, first_failure: Heads? = none }
@@ -46,33 +47,43 @@ fn run_on(
   conjure: pure fn(Heads, Number, Number) -> Heads,
 ) -> Report {
   parallel.fold(
-    (trays - 1) / batch_size + 1,
+    (trays - 1) / team_size + 1,
     parts,
     Report {},
-    (edit report, batch) => {
-      size = min(batch_size, trays - batch * batch_size)
-      var rng = random.stream(seed, batch)
-      report.add(try_batch(edit rng, size, read, conjure))
+    (edit report, team) => {
+      size = min(team_size, trays - team * team_size)
+      report.add(try_team(seed, team, size, read, conjure))
     },
     (edit report, take later) => report.add(later),
   )
 }
 
-simd fn try_batch(
-  edit rng: random.Rng,
-  size: Int,
+// Tries the first `size` trays of a team's batches.
+simd fn try_team(
+  seed: u64,
+  team: Size,
+  size: Size,
   read: pure fn(Trays) -> Numbers,
   conjure: pure fn(Heads, Number, Number) -> Heads,
 ) -> Report {
-  var report = Report {}, trays = [u64(0); lanes]
-  for first in 0..size by lanes {
-    for k in 0..lanes { trays[k] = rng.next() }
+  var report = Report { trays: size }, earliest = size
+  var dealing = Dealers(seed, team), trays = [u64(0); lanes]
+  for dealt in 0..min(size, batch_size) by 8 {
+    for turn in 0..8 {
+      words = dealing.next()
+      for k in 0..8 { trays[8 * turn + k] = words[k] }
+    }
 
-    // The last group may have more lanes than there are trays left.
-    count = min(lanes, size - first)
-    failed = failures_among(trays, count, read, conjure)
-    first_failure = if failed == 0 { none } else { some(trays[failed.trailing_zeros()]) }
-    report.add(Report { trays: count, failures: failed.count_ones(), first_failure })
+    var failed = failures_among(trays, read, conjure)
+    while failed != 0 {
+      lane = masks.first_set_bit(failed)
+      failed = masks.clear_first_set_bit(failed)
+
+      // The last team may deal more trays than were asked for.
+      index = lane % 8 * batch_size + dealt + lane / 8
+      report.failures += Int(index < size)
+      if index < earliest { (earliest, report.first_failure) = (index, trays[lane]) }
+    }
   }
 
   report
@@ -81,7 +92,6 @@ simd fn try_batch(
 // Returns a bit for each tray, which is set if the tray broke a rule.
 inline fn failures_among(
   trays: Trays,
-  count: LaneCount,
   read: pure fn(Trays) -> Numbers,
   conjure: pure fn(Heads, Number, Number) -> Heads,
 ) -> u64 {
@@ -90,14 +100,14 @@ inline fn failures_among(
   for k in 0..lanes { expected[k] = u8(trick.read_coin_by_coin(trays[k])) }
   var failed = masks.bitmask_x64(k => spelled[k] != expected[k])
 
-  for first in 0..count by 8 {
+  for first in 0..lanes by 8 {
     var eight = [u64(0); 8], numbers = [Number(0); 8]
     for k in 0..8 { eight[k] = trays[first + k] }
     for k in 0..8 { numbers[k] = spelled[first + k] }
     failed |= u64(try_every_secret(eight, numbers, read, conjure)) << first
   }
 
-  failed & (u64.max_value() >> (lanes - count))
+  failed
 }
 
 // Turns and reads each of eight trays for all 64 secrets, and returns a bit for each that failed.

@@ -1,4 +1,5 @@
 import arrays
+import random
 
 fn true_read(heads: Heads) -> Number { trick.read(heads) }
 
@@ -96,6 +97,35 @@ test "it reports what a plain check does, whatever the slip" (count: u8, seed: u
 test "it reports what a plain check does, across batches" {
   slip = Slip { mistake: each(Mistake.all), coins: [5, 33, 62], secret: 41 }
   expect_plain_report(batch_size + 77, 1, slip)
+}
+
+test "it counts the trays that fail and names the first, across teams" {
+  set_time_limit(120s)
+  count = team_size + 9
+  faulty = trays_of(7, count).filter(heads => heads % 4 == 0)
+  report = run_with(count, 7, true_read, (heads, secret) => {
+    true_conjure(heads, secret) ^ u64(heads % 4 == 0)
+  })
+
+  expect report == Report { trays: count, failures: faulty.size, first_failure: faulty[0] }
+}
+
+test "the first failure is the first in the seed's order, and never a tray beyond the last" {
+  set_time_limit(120s)
+
+  // The first of these is tried after the others, and the last two weren't asked for.
+  trays = trays_of(7, 2 * batch_size + 1)
+  faulty = [
+    trays[batch_size - 1],
+    trays[batch_size + 8],
+    trays[batch_size + 9],
+    trays[2 * batch_size],
+  ]
+  report = run_with(batch_size + 9, 7, true_read, (heads, secret) => {
+    if secret == 0 and faulty.has(heads) { heads } else { true_conjure(heads, secret) }
+  })
+
+  expect report == Report { trays: batch_size + 9, failures: 2, first_failure: faulty[0] }
 }
 
 test "it tries as many trays as it's asked to" {

@@ -1,5 +1,5 @@
 // Reads many trays at once, one in each vector lane. Each step is a loop of its own, shaped to
-// become a few whole-vector instructions, so look at `stet asm try_batch` after any edit.
+// become a few whole-vector instructions, so look at `stet asm try_team` after any edit.
 must not panic
 
 import ./trick { Heads }
