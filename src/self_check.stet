@@ -96,8 +96,7 @@ inline fn failures_among(
   conjure: pure fn(Heads, Number, Number) -> Heads,
 ) -> u64 {
   spelled = read(trays)
-  var expected = [u8(0); lanes]
-  for k in 0..lanes { expected[k] = u8(trick.read_coin_by_coin(trays[k])) }
+  expected = side_by_side.read_coin_by_coin(trays)
   var failed = masks.bitmask_x64(k => spelled[k] != expected[k])
 
   for first in 0..lanes by 8 {

@@ -40,3 +40,34 @@ pub inline fn read(trays: Trays) -> Numbers {
 
   numbers
 }
+
+// Goes coin by coin, as `trick.read_coin_by_coin` does. It must not use the masks, or share code
+// with `read`, which is checked against it.
+pub inline fn read_coin_by_coin(trays: Trays) -> Numbers {
+  tested claim every k in 0..lanes { result[k] == trick.read_coin_by_coin(trays[k]) }
+
+  // An eighth has row 0 of its 8 trays, then row 1 of them, and so on.
+  var eighths = [[u8(0); lanes]; 8]
+  for eighth in 0..8 {
+    for k in 0..lanes {
+      eighths[eighth][k] = trays[8 * eighth + k % 8].le_bytes()[k / 8]
+    }
+  }
+
+  var rows = [[u8(0); lanes]; 8]
+  for row in 0..8 {
+    for k in 0..lanes { rows[row][k] = eighths[k / 8][8 * row + k % 8] }
+  }
+
+  var numbers = [NumberByte(0); lanes]
+  for row in 0..8 {
+    for column in 0..8 {
+      coin = u8(8 * row + column)
+      for k in 0..lanes {
+        numbers[k] ^= if rows[row][k] & (1 << column) != 0 { coin } else { 0 }
+      }
+    }
+  }
+
+  numbers
+}

@@ -1,7 +1,9 @@
 import arrays
 
 test "each lane reads its own tray" (trays: Trays) {
-  expect read(trays) == arrays.map(trays, heads => NumberByte(trick.read_coin_by_coin(heads)))
+  numbers = arrays.map(trays, heads => NumberByte(trick.read_coin_by_coin(heads)))
+  expect read(trays) == numbers
+  expect read_coin_by_coin(trays) == numbers
 }
 
 test "a single head is read in its own lane, and in no other" {
@@ -11,5 +13,6 @@ test "a single head is read in its own lane, and in no other" {
     trays[lane] = u64(1) << coin
     numbers[lane] = u8(coin)
     expect read(trays) == numbers
+    expect read_coin_by_coin(trays) == numbers
   }
 }
