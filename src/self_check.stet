@@ -14,6 +14,9 @@ const batch_size = 4096
 const team_size = dealers.count * batch_size
 const parts = 256
 
+// It takes this many trays from each dealer to fill the lanes.
+const deals = lanes / dealers.count
+
 pub data Report { trays: Int = 0, failures: Int = 0, first_failure: Heads? = none }
 
 fn Report.add(edit self, later: Report) {
@@ -68,10 +71,10 @@ simd fn try_team(
 ) -> Report {
   var report = Report { trays: size }, earliest = size
   var dealing = Dealers(seed, team), trays = [u64(0); lanes]
-  for dealt in 0..min(size, batch_size) by 8 {
-    for turn in 0..8 {
+  for dealt in 0..min(size, batch_size) by deals {
+    for deal in 0..deals {
       words = dealing.next()
-      for k in 0..8 { trays[8 * turn + k] = words[k] }
+      for k in 0..dealers.count { trays[dealers.count * deal + k] = words[k] }
     }
 
     var failed = failures_among(trays, read, conjure)
@@ -80,7 +83,7 @@ simd fn try_team(
       failed = masks.clear_first_set_bit(failed)
 
       // The last team may deal more trays than were asked for.
-      index = lane % 8 * batch_size + dealt + lane / 8
+      index = lane % dealers.count * batch_size + dealt + lane / dealers.count
       report.failures += Int(index < size)
       if index < earliest { (earliest, report.first_failure) = (index, trays[lane]) }
     }
@@ -148,7 +151,7 @@ simd fn try_every_secret(
 // conjuror does it, so that the compiler can settle the comparison as it builds. Keep it apart from
 // the conjuror's code, or one slip would change both.
 inline fn only_coin(spelled: Number, secret: Number) -> u64 {
-  tested claim result.count_ones() == 1
+  claim result.count_ones() == 1
 
   (u64(1) << ((spelled & 7) ^ (secret & 7))) << ((spelled & 56) ^ (secret & 56))
 }

@@ -14,7 +14,7 @@ pub type Numbers = [NumberByte; lanes]
 // Takes the same two steps as `trick.read`. Between them it sorts the folded trays' bytes, so that
 // each of their four rows has a vector to itself.
 pub inline fn read(trays: Trays) -> Numbers {
-  tested claim every k in 0..lanes { result[k] == trick.read(trays[k]) }
+  claim every k in 0..lanes { result[k] == trick.read(trays[k]) }
 
   // A quarter has row 0 of its 16 trays, then row 1 of them, and so on.
   var folded = [[u32(0); 16]; 4], quarters = [[u8(0); lanes]; 4]
@@ -44,7 +44,7 @@ pub inline fn read(trays: Trays) -> Numbers {
 // Goes coin by coin, as `trick.read_coin_by_coin` does. It must not use the masks, or share code
 // with `read`, which is checked against it.
 pub inline fn read_coin_by_coin(trays: Trays) -> Numbers {
-  tested claim every k in 0..lanes { result[k] == trick.read_coin_by_coin(trays[k]) }
+  claim every k in 0..lanes { result[k] == trick.read_coin_by_coin(trays[k]) }
 
   // An eighth has row 0 of its 8 trays, then row 1 of them, and so on.
   var eighths = [[u8(0); lanes]; 8]

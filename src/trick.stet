@@ -46,7 +46,7 @@ pub fn heads_under(heads: Heads, mask: Mask) -> Int {
 // So once a mask's parity is known, the coins under it are folded onto the rest. The word gets
 // narrower as it goes, which lets a vector hold more trays (side_by_side.stet).
 pub inline fn read(heads: Heads) -> Number {
-  tested claim result == read_coin_by_coin(heads)
+  claim result == read_coin_by_coin(heads) by bits
 
   rows = fold_in_half(heads).le_bytes()
   read_folded(rows[0], rows[1], rows[2], rows[3])
