@@ -4,6 +4,9 @@
 - SPEC.md doesn't say how the trainer sees a learner's working. It asks for the working one step at
   a time, so that it can name the step that went wrong.
 - SPEC.md doesn't say whether progress is kept between runs. It isn't, and the program uses no files.
+- SPEC.md says that the tray is one word. That's taken to bind the self-check too, so it turns and
+  reads whole words, by the trainer's own steps. Giving each coin a vector of its own across many
+  trays should be faster still, but would no longer check the method that's taught.
 
 ## Rules that must always hold
 1. Whatever the tray and the secret, exactly one coin is turned, even if the tray already spelled
@@ -25,4 +28,6 @@
 - A lesson is passed by four right rounds: reading and turning with the masks counted one by one,
   and then both without. A missed round is dealt again on a new tray.
 - The end of input stops a session as `q` does, with exit code 0. An unfinished round isn't scored.
+- The self-check passes a turn only if it changes just the coin that the tray's number xor the secret
+  names, and the tray is then read as the secret.
 - A tray of n coins passes the first n secrets. Every tray and every secret is equally likely.

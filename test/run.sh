@@ -13,6 +13,11 @@ done
 grep -F 'Tried 10,000,000 trays' out
 grep -F 'All is well' out
 
+# Many teams of batches, of which the last is cut short.
+"$PROGRAM" check --trays 100000001 --seed 1 > out
+grep -F 'Tried 100,000,001 trays' out
+grep -F 'All is well' out
+
 # A question has to reach the learner before the program waits for the answer.
 mkfifo answers
 "$PROGRAM" practice --coins 8 --rounds 1 --seed 1 < answers > out &
