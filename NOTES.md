@@ -28,6 +28,6 @@
 - A lesson is passed by four right rounds: reading and turning with the masks counted one by one,
   and then both without. A missed round is dealt again on a new tray.
 - The end of input stops a session as `q` does, with exit code 0. An unfinished round isn't scored.
-- The self-check passes a turn only if it changes just the coin that the tray's number xor the secret
-  names, and the tray is then read as the secret.
+- The self-check passes a turn only if it changes just the coin that the tray's number xor the
+  secret names, and the tray is then read as the secret.
 - A tray of n coins passes the first n secrets. Every tray and every secret is equally likely.

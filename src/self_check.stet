@@ -1,9 +1,8 @@
 // Tries the trick on random trays, each against every secret, on all cores.
-import hint
 import masks
 import parallel
 import ./dealers { Dealers }
-import ./side_by_side { Numbers, Trays, lanes }
+import ./side_by_side { NumberByte, Numbers, Trays, lanes }
 import ./trick { Heads, Number }
 
 pub type TrayCount = Int where it >= 1
@@ -70,60 +69,61 @@ simd fn try_team(
   conjure: pure fn(Heads, Number, Number) -> Heads,
 ) -> Report {
   var report = Report { trays: size }, earliest = size
-  var dealing = Dealers(seed, team), trays = [u64(0); lanes]
-  for dealt in 0..min(size, batch_size) by deals {
-    for deal in 0..deals {
-      words = dealing.next()
-      for k in 0..dealers.count { trays[dealers.count * deal + k] = words[k] }
+  var dealing = Dealers(seed, team)
+  var trays = [u64(0); lanes], spelled = [NumberByte(0); lanes], disagreed = u64(0)
+
+  // Each pass tries one tray from each batch. A loop over just `deals` passes would be unrolled,
+  // into more code than the processor can keep decoded, and would take a third longer.
+  for dealt in 0..min(size, batch_size) {
+    first = dealt % deals * dealers.count
+    if first == 0 {
+      trays = deal(edit dealing)
+      spelled = read(trays)
+      expected = side_by_side.read_coin_by_coin(trays)
+      disagreed = masks.bitmask_x64(k => spelled[k] != expected[k])
     }
 
-    var failed = failures_among(trays, read, conjure)
+    var eight = [u64(0); 8], numbers = [Number(0); 8]
+    for k in 0..8 { eight[k] = trays[first + k] }
+    for k in 0..8 { numbers[k] = spelled[first + k] }
+    var failed = u64(u8.wrap(disagreed >> first) | try_every_secret(eight, numbers, read, conjure))
+
     while failed != 0 {
-      lane = masks.first_set_bit(failed)
+      batch = masks.first_set_bit(failed)
       failed = masks.clear_first_set_bit(failed)
 
       // The last team may deal more trays than were asked for.
-      index = lane % dealers.count * batch_size + dealt + lane / dealers.count
+      index = batch * batch_size + dealt
       report.failures += Int(index < size)
-      if index < earliest { (earliest, report.first_failure) = (index, trays[lane]) }
+      if index < earliest {
+        (earliest, report.first_failure) = (index, trays[first + batch])
+      }
     }
   }
 
   report
 }
 
-// Returns a bit for each tray, which is set if the tray broke a rule.
-inline fn failures_among(
-  trays: Trays,
-  read: pure fn(Trays) -> Numbers,
-  conjure: pure fn(Heads, Number, Number) -> Heads,
-) -> u64 {
-  spelled = read(trays)
-  expected = side_by_side.read_coin_by_coin(trays)
-  var failed = masks.bitmask_x64(k => spelled[k] != expected[k])
-
-  for first in 0..lanes by 8 {
-    var eight = [u64(0); 8], numbers = [Number(0); 8]
-    for k in 0..8 { eight[k] = trays[first + k] }
-    for k in 0..8 { numbers[k] = spelled[first + k] }
-    failed |= u64(try_every_secret(eight, numbers, read, conjure)) << first
+inline fn deal(edit dealing: Dealers) -> Trays {
+  var trays = [u64(0); lanes]
+  for first in 0..lanes by dealers.count {
+    words = dealing.next()
+    for k in 0..dealers.count { trays[first + k] = words[k] }
   }
 
-  failed
+  trays
 }
 
 // Turns and reads each of eight trays for all 64 secrets, and returns a bit for each that failed.
 //
 // The lanes hold the eight trays with eight secrets each. All the loops are unrolled, so secrets
 // that lead to the same column or the same row share the work of finding it.
-simd fn try_every_secret(
+inline fn try_every_secret(
   trays: [Heads; 8],
   spelled: [Number; 8],
   read: pure fn(Trays) -> Numbers,
   conjure: pure fn(Heads, Number, Number) -> Heads,
 ) -> u8 {
-  hint.no_inline()  // Eight copies would be more code than the processor can keep decoded.
-
   var misturned = [u64(0); 8], misread = [u8(0); lanes]
   for animal in 0..8 {
     var left = [u64(0); lanes]

@@ -1,4 +1,3 @@
-import arrays
 import random
 
 fn true_read(heads: Heads) -> Number { trick.read(heads) }
@@ -15,7 +14,11 @@ fn run_with(
   run_on(
     count,
     seed,
-    trays => arrays.map(trays, heads => side_by_side.NumberByte(read(heads))),
+    trays => {
+      var numbers = [NumberByte(0); lanes]
+      for lane, heads in trays { numbers[lane] = u8(read(heads)) }
+      numbers
+    },
     (heads, _, secret) => conjure(heads, secret),
   )
 }

@@ -1,7 +1,6 @@
-import arrays
-
 test "each lane reads its own tray" (trays: Trays) {
-  numbers = arrays.map(trays, heads => NumberByte(trick.read_coin_by_coin(heads)))
+  var numbers = [NumberByte(0); lanes]
+  for lane, heads in trays { numbers[lane] = u8(trick.read_coin_by_coin(heads)) }
   expect read(trays) == numbers
   expect read_coin_by_coin(trays) == numbers
 }
