@@ -15,7 +15,7 @@ pub fn Round.new(role: Role, laid_out: Tray, secret: Number) -> Round {
   require secret < laid_out.coins
 
   tray = match role {
-    :read => laid_out.turned(laid_out.coin_to_turn(secret))
+    :read => laid_out.conjured(secret)
     :turn => laid_out
   }
 

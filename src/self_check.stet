@@ -37,7 +37,7 @@ pub fn run(trays: TrayCount, seed: u64) -> Report {
     trays,
     seed,
     group => side_by_side.read(group),
-    (heads, spelled, secret) => trick.conjure_having_read(heads, spelled, secret),
+    (heads, spelled, secret) => trick.conjure(heads, spelled, secret),
   )
 }
 
@@ -116,27 +116,33 @@ inline fn deal(edit dealing: Dealers) -> Trays {
 
 // Turns and reads each of eight trays for all 64 secrets, and returns a bit for each that failed.
 //
-// The lanes hold the eight trays with eight secrets each. All the loops are unrolled, so secrets
-// that lead to the same column or the same row share the work of finding it.
+// The lanes hold the eight trays with eight secrets each. A tray's secrets are taken in the order
+// of the coins that should pass them. All the loops are unrolled, so for a true conjuror the
+// compiler works out each coin as it builds, which leaves just the turning and the reading.
 inline fn try_every_secret(
   trays: [Heads; 8],
   spelled: [Number; 8],
   read: pure fn(Trays) -> Numbers,
   conjure: pure fn(Heads, Number, Number) -> Heads,
 ) -> u8 {
+  var lane_spelled = [u8(0); lanes]
+  for k in 0..lanes { lane_spelled[k] = u8(spelled[k % 8]) }
+
   var misturned = [u64(0); 8], misread = [u8(0); lanes]
-  for animal in 0..8 {
+  for column in 0..8 {
     var left = [u64(0); lanes]
-    for color in 0..8 {
-      secret = 8 * color + animal
+    for row in 0..8 {
+      coin = 8 * row + column
       for k in 0..8 {
-        left[8 * color + k] = conjure(trays[k], spelled[k], secret)
-        misturned[k] |= left[8 * color + k] ^ trays[k] ^ only_coin(spelled[k], secret)
+        left[8 * row + k] = conjure(trays[k], spelled[k], spelled[k] ^ coin)
+        misturned[k] |= left[8 * row + k] ^ trays[k] ^ (u64(1) << coin)
       }
     }
 
     named = read(left)
-    for k in 0..lanes { misread[k] |= named[k] ^ u8(k / 8 * 8 + animal) }
+    for k in 0..lanes {
+      misread[k] |= named[k] ^ lane_spelled[k] ^ u8(k / 8 * 8 + column)
+    }
   }
 
   var failed = masks.bitmask_x64(k => misread[k] != 0)
@@ -145,13 +151,4 @@ inline fn try_every_secret(
   failed |= failed >> 8
   for k in 0..8 { failed |= u64(misturned[k] != 0) << k }
   u8.wrap(failed)
-}
-
-// The difference that a turn has to make. It's worked out by column and then by row, as the real
-// conjuror does it, so that the compiler can settle the comparison as it builds. Keep it apart from
-// the conjuror's code, or one slip would change both.
-inline fn only_coin(spelled: Number, secret: Number) -> u64 {
-  claim result.count_ones() == 1
-
-  (u64(1) << ((spelled & 7) ^ (secret & 7))) << ((spelled & 56) ^ (secret & 56))
 }

@@ -2,7 +2,9 @@ import random
 
 fn true_read(heads: Heads) -> Number { trick.read(heads) }
 
-fn true_conjure(heads: Heads, secret: Number) -> Heads { trick.conjure(heads, secret) }
+fn true_conjure(heads: Heads, secret: Number) -> Heads {
+  trick.conjure(heads, trick.read(heads), secret)
+}
 
 // Runs the self-check on roles that are written for one tray at a time.
 fn run_with(

@@ -28,7 +28,19 @@ pub fn Tray.coin_to_turn(self, secret: Number) -> Number {
   claim result < @coins
   claim trick.read(trick.turn(@heads, result)) == secret
 
-  trick.coin_to_turn(@heads, secret)
+  trick.coin_to_turn(@spells(), secret)
+}
+
+// Returns the tray as the first conjuror leaves it.
+pub fn Tray.conjured(self, secret: Number) -> Tray {
+  require secret < @coins
+  claim (result.heads ^ @heads).count_ones() == 1
+  claim trick.read_coin_by_coin(result.heads) == secret
+
+  // The coin that's turned is the one that the learner is told to turn.
+  claim result == @turned(@coin_to_turn(secret))
+
+  Tray { coins: @coins, heads: trick.conjure(@heads, @spells(), secret) }
 }
 
 pub fn Tray.turned(self, coin: Number) -> Tray {

@@ -26,6 +26,7 @@ test "every tray of up to 8 coins can pass each of its secrets" {
     tray = Tray(coins, u64(word))
     for secret in 0..coins {
       expect tray.turned(tray.coin_to_turn(secret)).spells() == secret
+      expect tray.conjured(secret).spells() == secret
     }
   }
 }

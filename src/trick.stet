@@ -10,9 +10,6 @@ pub type Number = Int where 0 <= it < 64
 // Mask m covers the coins whose position has bit m set, and decides bit m of what a tray spells.
 pub type Mask = Int where 0 <= it < 6
 
-type RowStart = Int where 0 <= it <= 56
-type Column = Int where 0 <= it < 8
-
 const masks: [u64; 6] = [
   0xaaaa_aaaa_aaaa_aaaa,
   0xcccc_cccc_cccc_cccc,
@@ -110,36 +107,24 @@ pub inline fn turn(heads: Heads, coin: Number) -> Heads {
     (is_heads(result, other) != is_heads(heads, other)) == (other == coin)
   } by bits
 
-  turn_at(heads, row_start(coin), column(coin))
+  heads ^ (u64(1) << coin)
 }
-
-inline fn turn_at(heads: Heads, row_start: RowStart, column: Column) -> Heads {
-  heads ^ ((u64(1) << column) << row_start)
-}
-
-// The first coin in this coin's row.
-inline fn row_start(coin: Number) -> RowStart { coin & 56 }
-
-inline fn column(coin: Number) -> Column { coin & 7 }
 
 // If the tray already spells the secret, this is coin 0, which no mask covers.
-pub inline fn coin_to_turn(heads: Heads, secret: Number) -> Number { read(heads) ^ secret }
+pub inline fn coin_to_turn(spelled: Number, secret: Number) -> Number { spelled ^ secret }
 
 // This is why the trick works, and why no other coin would do.
 pub proof fn a_turn_combines_its_position(heads: Heads, coin: Number) {
   claim read(turn(heads, coin)) == read(heads) ^ coin by bits
 }
 
-// Returns the tray as the first conjuror leaves it.
-pub inline fn conjure(heads: Heads, secret: Number) -> Heads {
+// Returns the tray as the first conjuror leaves it, having read it and found that it spells this
+// number. The trainer and the self-check both call this, so that the check tries what's taught.
+pub inline fn conjure(heads: Heads, spelled: Number, secret: Number) -> Heads {
   claim (result ^ heads).count_ones() == 1 by bits
-  claim read(result) == secret by bits
+  claim if spelled == read(heads) { read(result) == secret } by {
+    a_turn_combines_its_position(heads, coin_to_turn(spelled, secret))
+  }
 
-  conjure_having_read(heads, read(heads), secret)
-}
-
-// The same, for a conjuror who has already read the tray, and found that it spells this number.
-// Taking the row and the column apart lets the self-check share each between eight secrets.
-pub inline fn conjure_having_read(heads: Heads, spelled: Number, secret: Number) -> Heads {
-  turn_at(heads, row_start(spelled) ^ row_start(secret), column(spelled) ^ column(secret))
+  turn(heads, coin_to_turn(spelled, secret))
 }

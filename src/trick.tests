@@ -15,13 +15,13 @@ test "the masks agree with going coin by coin" (heads: Heads) {
 }
 
 test "one turn passes any secret" (heads: Heads, secret: Number) {
-  left = conjure(heads, secret)
+  left = conjure(heads, read(heads), secret)
   expect (left ^ heads).count_ones() == 1
   expect read_coin_by_coin(left) == secret
 }
 
 test "coin 0 is turned if the tray already spells the secret" (heads: Heads) {
-  expect conjure(heads, read(heads)) == heads ^ 1
+  expect conjure(heads, read(heads), read(heads)) == heads ^ 1
 }
 
 test "a mask counts the heads whose position includes its weight" (heads: Heads, mask: Mask) {

@@ -11,7 +11,6 @@ pub fn of_reading(tray: Tray) -> Text {
 pub fn of_turning(tray: Tray, secret: Number) -> Text {
   require secret < tray.coins
 
-  coin = tray.coin_to_turn(secret)
   """
     {of_spelling(tray)}
 
@@ -19,8 +18,8 @@ pub fn of_turning(tray: Tray, secret: Number) -> Text {
 
     {exclusive_or(tray, secret)}
 
-    Turn coin {coin}, which leaves:
-    {tray.turned(coin)}
+    Turn coin {tray.coin_to_turn(secret)}, which leaves:
+    {tray.conjured(secret)}
     """
 }
 

@@ -28,7 +28,7 @@ test "a sum of fewer than two masks is put in words" {
 }
 
 test "the reader names the secret that was passed" (word: u64, secret: Number) {
-  left = Tray(64, trick.conjure(word, secret))
+  left = Tray(64, trick.conjure(word, trick.read(word), secret))
   expect of_turning(Tray(64, word), secret).ends_with("which leaves:\n{left}")
   expect of_reading(left).ends_with("Secret {secret} is {secrets.name(secret)}.")
 }
