@@ -42,6 +42,14 @@ fn show_turning(tray: Tray, whispered: Str) {
 }
 
 fn check(options: Check) -> u8 {
+  // It ends with the verdict and the exit code of a check of all the trays that were asked for.
+  claim any self_check.run(trays, _) returned report {
+    trays == options.trays
+      and last conclude(concluded) returned code
+      and concluded == report
+      and code == result
+  }
+
   seed = seed_or_random(options.seed)
   Console.print("Trying random trays against all 64 secrets, with seed {seed}.")
   _ = Stdout.flush()
@@ -50,6 +58,14 @@ fn check(options: Check) -> u8 {
   report = self_check.run(options.trays, seed)
   seconds = (Clock.monotonic() - start).float_seconds()
   Console.print("Tried {report.trays.with_noun("tray", "trays")} in {seconds.to_fixed(2)} s.")
+  conclude(report)
+}
+
+// Prints the verdict, and returns the exit code.
+fn conclude(report: self_check.Report) -> u8 {
+  claim io.printed() == "{report.verdict()}\n".bytes
+  claim result == if report.verdict().starts_with("All is well") { 0 } else { 1 }
+
   Console.print(report.verdict())
   if report.failures == 0 { 0 } else { 1 }
 }

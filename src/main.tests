@@ -53,6 +53,17 @@ test "check reports its seed and how many trays it tried" with scenarios {
   })
 }
 
+test "check exits with 1 just when it says FAILED" (report: self_check.Report) with scenarios {
+  scenarios.run(() => conclude(report), autostart: false, () => {
+    result = run_command("")
+    if report.failures == 0 {
+      expect result.exit_code == 0 and result.stdout.starts_with("All is well")
+    } else {
+      expect result.exit_code == 1 and result.stdout.starts_with("FAILED on ")
+    }
+  })
+}
+
 test "a pupil who goes coin by coin is marked right at every step" (seed: u64) with scenarios {
   coins = 2 << Int(seed % 6)
   with_tool(() => {

@@ -16,7 +16,12 @@ const parts = 256
 // It takes this many trays from each dealer to fill the lanes.
 const deals = lanes / dealers.count
 
-pub data Report { trays: Int = 0, failures: Int = 0, first_failure: Heads? = none }
+pub type Report {
+  pub readonly trays: Int = 0,
+  pub readonly failures: Int = 0,
+  pub readonly first_failure: Heads? = none,
+}
+  claim @failures >= 0 and (@failures == 0) == (@first_failure is none)
 
 fn Report.add(edit self, later: Report) {
   @trays += later.trays
@@ -25,6 +30,8 @@ fn Report.add(edit self, later: Report) {
 }
 
 pub fn Report.verdict(self) -> Text {
+  claim result.starts_with(if @failures == 0 { "All is well" } else { "FAILED" })
+
   if @first_failure is some(heads) {
     return "FAILED on {@failures.with_noun("tray", "trays")}. The first was 0x{heads.hex(16)}."
   }
@@ -68,13 +75,16 @@ simd fn try_team(
   read: pure fn(Trays) -> Numbers,
   conjure: pure fn(Heads, Number, Number) -> Heads,
 ) -> Report {
-  var report = Report { trays: size }, earliest = size
+  var failures = 0, first_failure: Heads? = none, earliest = size
   var dealing = Dealers(seed, team)
   var trays = [u64(0); lanes], spelled = [NumberByte(0); lanes], disagreed = u64(0)
 
   // Each pass tries one tray from each batch. A loop over just `deals` passes would be unrolled,
   // into more code than the processor can keep decoded, and would take a third longer.
   for dealt in 0..min(size, batch_size) {
+    invariant failures >= 0 and (failures == 0) == (first_failure is none)
+    invariant earliest <= size and (failures == 0) == (earliest == size)
+
     first = dealt % deals * dealers.count
     if first == 0 {
       trays = deal(edit dealing)
@@ -89,19 +99,20 @@ simd fn try_team(
     var failed = u64(u8.wrap(disagreed >> first) | try_every_secret(eight, numbers, read, conjure))
 
     while failed != 0 {
+      invariant failures >= 0 and (failures == 0) == (first_failure is none)
+      invariant earliest <= size and (failures == 0) == (earliest == size)
+
       batch = masks.first_set_bit(failed)
       failed = masks.clear_first_set_bit(failed)
 
       // The last team may deal more trays than were asked for.
       index = batch * batch_size + dealt
-      report.failures += Int(index < size)
-      if index < earliest {
-        (earliest, report.first_failure) = (index, trays[first + batch])
-      }
+      failures += Int(index < size)
+      if index < earliest { (earliest, first_failure) = (index, trays[first + batch]) }
     }
   }
 
-  report
+  Report { trays: size, failures, first_failure }
 }
 
 inline fn deal(edit dealing: Dealers) -> Trays {
