@@ -1,4 +1,6 @@
 // Tries the trick on random trays, each against every secret, on all cores.
+part proofs/self_check
+
 import masks
 import parallel
 import ./dealers { Dealers }
@@ -6,6 +8,7 @@ import ./side_by_side { NumberByte, Numbers, Trays, lanes }
 import ./trick { Heads, Number }
 
 pub type TrayCount = Int where it >= 1
+type Column = Int where 0 <= it < 8
 
 // Each batch has its own generator, so a seed gives the same trays on any number of cores.
 // A team is eight batches, which are dealt side by side.
@@ -37,6 +40,32 @@ pub fn Report.verdict(self) -> Text {
   }
 
   "All is well: one coin passed each secret, and the masks agreed with going coin by coin."
+}
+
+// What a reader of 64 trays at once makes of one tray.
+spec fn reading(read: pure fn(Trays) -> Numbers, heads: Heads) -> Number {
+  Int(read([heads; lanes])[0])
+}
+
+// A tray is read the same in any lane, whatever is in the others.
+spec fn keeps_lanes_apart(read: pure fn(Trays) -> Numbers) -> Bool {
+  every trays: Trays {
+    every k in 0..lanes { read(trays)[k] == reading(read, trays[k]) }
+  }
+}
+
+// For each secret, the conjuror turns just the coin that the tray's number xor the secret names,
+// and the reader then names the secret.
+spec fn passes_every_secret(
+  heads: Heads,
+  spelled: Number,
+  read: pure fn(Trays) -> Numbers,
+  conjure: pure fn(Heads, Number, Number) -> Heads,
+) -> Bool {
+  every secret in 0..64 {
+    conjure(heads, spelled, secret) ^ heads == u64(1) << (spelled ^ secret)
+      and reading(read, conjure(heads, spelled, secret)) == secret
+  }
 }
 
 pub fn run(trays: TrayCount, seed: u64) -> Report {
@@ -136,25 +165,96 @@ inline fn try_every_secret(
   read: pure fn(Trays) -> Numbers,
   conjure: pure fn(Heads, Number, Number) -> Heads,
 ) -> u8 {
-  var lane_spelled = [u8(0); lanes]
+  proved require keeps_lanes_apart(read)
+  claim every k in 0..8 {
+    ((result >> k) & 1 == 0) == passes_every_secret(trays[k], spelled[k], read, conjure)
+  }
+
+  var lane_spelled = [NumberByte(0); lanes]
   for k in 0..lanes { lane_spelled[k] = u8(spelled[k % 8]) }
 
   var misturned = [u64(0); 8], misread = [u8(0); lanes]
   for column in 0..8 {
-    var left = [u64(0); lanes]
-    for row in 0..8 {
-      coin = 8 * row + column
-      for k in 0..8 {
-        left[8 * row + k] = conjure(trays[k], spelled[k], spelled[k] ^ coin)
-        misturned[k] |= left[8 * row + k] ^ trays[k] ^ (u64(1) << coin)
+    invariant every k in 0..8 {
+      (misturned[k] == 0) == every c in 0..column { turns_column(trays[k], spelled[k], c, conjure) }
+    }
+
+    invariant every lane in 0..lanes {
+      (misread[lane] == 0) == every c in 0..column {
+        is_read_back(trays[lane % 8], spelled[lane % 8], lane / 8 * 8 + c, read, conjure)
       }
     }
 
-    named = read(left)
-    for k in 0..lanes {
-      misread[k] |= named[k] ^ lane_spelled[k] ^ u8(k / 8 * 8 + column)
+    (left, wrong) = turn_column(trays, spelled, column, conjure)
+    for k in 0..8 { misturned[k] |= wrong[k] }
+    mark_misread(edit misread, read(left), lane_spelled, column)
+  }
+
+  prove every k in 0..8 {
+    passes_every_secret(trays[k], spelled[k], read, conjure)
+      == (misturned[k] == 0 and every row in 0..8 { misread[8 * row + k] == 0 })
+  } by {
+    the_coins_cover_the_secrets(trays[k], spelled[k], read, conjure)
+    prove every row in 0..8 {
+      (misread[8 * row + k] == 0) == every column in 0..8 {
+        is_read_back(trays[k], spelled[k], 8 * row + column, read, conjure)
+      }
     }
   }
+
+  failed_trays(misturned, misread)
+}
+
+// Has each tray pass the eight secrets whose coins are in one column. Returns the trays that are
+// left, and for each of the eight a word that's 0 only if just the right coins were turned.
+inline fn turn_column(
+  trays: [Heads; 8],
+  spelled: [Number; 8],
+  column: Column,
+  conjure: pure fn(Heads, Number, Number) -> Heads,
+) -> (Trays, [u64; 8]) {
+  claim every lane in 0..lanes {
+    result.0[lane]
+      == conjure(trays[lane % 8], spelled[lane % 8], spelled[lane % 8] ^ (lane / 8 * 8 + column))
+  }
+
+  claim every k in 0..8 {
+    (result.1[k] == 0) == turns_column(trays[k], spelled[k], column, conjure)
+  }
+
+  var left = [u64(0); lanes], misturned = [u64(0); 8]
+  for row in 0..8 {
+    coin = 8 * row + column
+    for k in 0..8 {
+      left[8 * row + k] = conjure(trays[k], spelled[k], spelled[k] ^ coin)
+      misturned[k] |= left[8 * row + k] ^ trays[k] ^ (u64(1) << coin)
+    }
+  }
+
+  (left, misturned)
+}
+
+// Marks each lane that wasn't read as its secret.
+inline fn mark_misread(
+  edit misread: [u8; lanes],
+  named: Numbers,
+  spelled: Numbers,
+  column: Column,
+) {
+  claim every k in 0..lanes {
+    (misread[k] == 0)
+      == ((old misread)[k] == 0 and named[k] == Int(spelled[k]) ^ (k / 8 * 8 + column))
+  }
+
+  for k in 0..lanes { misread[k] |= named[k] ^ spelled[k] ^ u8(k / 8 * 8 + column) }
+}
+
+// Returns a bit for each tray that was turned wrongly, or misread in any of its eight lanes.
+inline fn failed_trays(misturned: [u64; 8], misread: [u8; lanes]) -> u8 {
+  claim every k in 0..8 {
+    ((result >> k) & 1 == 0)
+      == (misturned[k] == 0 and every row in 0..8 { misread[8 * row + k] == 0 })
+  } by bits
 
   var failed = masks.bitmask_x64(k => misread[k] != 0)
   failed |= failed >> 32

@@ -4,9 +4,10 @@
 set -eu
 
 project=$(dirname "$0")/..
-mkdir src
+mkdir -p src/proofs
 cp "$project/package.stet" .
 cp "$project"/src/*.stet src
+cp "$project"/src/proofs/*.stet src/proofs
 
 # Takes a sed command that makes a slip in trick.stet.
 expect_caught() {
