@@ -68,6 +68,24 @@ spec fn passes_every_secret(
   }
 }
 
+// The masks agree with going coin by coin, and every secret is passed.
+spec fn passes(
+  heads: Heads,
+  read: pure fn(Trays) -> Numbers,
+  conjure: pure fn(Heads, Number, Number) -> Heads,
+) -> Bool {
+  opaque
+  reading(read, heads) == trick.read_coin_by_coin(heads)
+    and passes_every_secret(heads, reading(read, heads), read, conjure)
+}
+
+// The trays that a seed deals, in order.
+spec fn nth_tray(seed: u64, index: Int) -> Heads {
+  require 0 <= index <= Int.max_value()
+
+  dealers.word(seed, index / batch_size, index % batch_size)
+}
+
 pub fn run(trays: TrayCount, seed: u64) -> Report {
   run_on(
     trays,
@@ -104,6 +122,15 @@ simd fn try_team(
   read: pure fn(Trays) -> Numbers,
   conjure: pure fn(Heads, Number, Number) -> Heads,
 ) -> Report {
+  proved require keeps_lanes_apart(read)
+  proved require size <= team_size and team * team_size + size <= Int.max_value()
+  claim result.trays == size
+  claim (result.failures == 0) == every i in team * team_size..team * team_size + size {
+    passes(nth_tray(seed, i), read, conjure)
+  }
+
+  claim if result.first_failure is some(heads) { not passes(heads, read, conjure) }
+
   var failures = 0, first_failure: Heads? = none, earliest = size
   var dealing = Dealers(seed, team)
   var trays = [u64(0); lanes], spelled = [NumberByte(0); lanes], disagreed = u64(0)
@@ -111,25 +138,40 @@ simd fn try_team(
   // Each pass tries one tray from each batch. A loop over just `deals` passes would be unrolled,
   // into more code than the processor can keep decoded, and would take a third longer.
   for dealt in 0..min(size, batch_size) {
-    invariant failures >= 0 and (failures == 0) == (first_failure is none)
-    invariant earliest <= size and (failures == 0) == (earliest == size)
+    invariant is_tally(failures, first_failure, earliest, size, seed, team, read, conjure)
+    invariant if failures == 0 { have_passed(dealt, size, seed, team, read, conjure) }
+    invariant dealing.have_dealt(seed, team, (dealt + deals - 1) / deals * deals)
+    invariant if dealt % deals != 0 {
+      is_deal(trays, seed, team, dealt / deals * deals)
+        and is_read_both_ways(trays, spelled, disagreed, read)
+    }
 
     first = dealt % deals * dealers.count
     if first == 0 {
-      trays = deal(edit dealing)
-      spelled = read(trays)
-      expected = side_by_side.read_coin_by_coin(trays)
-      disagreed = masks.bitmask_x64(k => spelled[k] != expected[k])
+      trays = deal(edit dealing, proof_only(seed), proof_only(team), proof_only(dealt))
+      (spelled, disagreed) = read_both_ways(trays, read)
     }
 
-    var eight = [u64(0); 8], numbers = [Number(0); 8]
-    for k in 0..8 { eight[k] = trays[first + k] }
-    for k in 0..8 { numbers[k] = spelled[first + k] }
-    var failed = u64(u8.wrap(disagreed >> first) | try_every_secret(eight, numbers, read, conjure))
+    prove is_deal(trays, seed, team, dealt / deals * deals)
+    var failed = try_eight(trays, spelled, disagreed, first, read, conjure)
+    prove every batch in 0..dealers.count {
+      trays[first + batch] == dealers.word(seed, dealers.count * team + batch, dealt)
+    }
 
     while failed != 0 {
-      invariant failures >= 0 and (failures == 0) == (first_failure is none)
-      invariant earliest <= size and (failures == 0) == (earliest == size)
+      invariant is_tally(failures, first_failure, earliest, size, seed, team, read, conjure)
+      invariant if failures == 0 { have_passed(dealt, size, seed, team, read, conjure) }
+      invariant every k in 0..64 {
+        if has_bit(failed, k) { k < 8 and not passes(trays[first + k], read, conjure) }
+      }
+
+      invariant if failures == 0 {
+        every k in 0..8 {
+          has_bit(failed, k)
+            or k * batch_size + dealt >= size
+            or passes(trays[first + k], read, conjure)
+        }
+      }
 
       batch = masks.first_set_bit(failed)
       failed = masks.clear_first_set_bit(failed)
@@ -141,17 +183,73 @@ simd fn try_team(
     }
   }
 
+  proof the_batches_cover_the_team(size, seed, team, read, conjure)
   Report { trays: size, failures, first_failure }
 }
 
-inline fn deal(edit dealing: Dealers) -> Trays {
+// Fills the lanes. The other parameters say how far the dealers have got.
+inline fn deal(
+  edit dealing: Dealers,
+  seed: ProofOnly<u64>,
+  team: ProofOnly<Size>,
+  dealt: ProofOnly<Int>,
+) -> Trays {
+  proved require 0 <= dealt < batch_size and dealing.have_dealt(seed, team, dealt)
+  claim dealing.have_dealt(seed, team, dealt + deals) and is_deal(result, seed, team, dealt)
+
   var trays = [u64(0); lanes]
-  for first in 0..lanes by dealers.count {
+  for n in 0..deals {
+    invariant dealing.have_dealt(seed, team, dealt + n)
+    invariant every lane in 0..dealers.count * n {
+      trays[lane] == dealers.word(
+        seed,
+        dealers.count * team + lane % dealers.count,
+        dealt + lane / dealers.count,
+      )
+    }
+
     words = dealing.next()
-    for k in 0..dealers.count { trays[first + k] = words[k] }
+    for k in 0..dealers.count { trays[dealers.count * n + k] = words[k] }
   }
 
   trays
+}
+
+// Returns what each tray spells, and a bit for each that spells something else coin by coin.
+inline fn read_both_ways(trays: Trays, read: pure fn(Trays) -> Numbers) -> (Numbers, u64) {
+  proved require keeps_lanes_apart(read)
+  claim is_read_both_ways(trays, result.0, result.1, read)
+
+  spelled = read(trays)
+  expected = side_by_side.read_coin_by_coin(trays)
+  (spelled, masks.bitmask_x64(k => spelled[k] != expected[k]))
+}
+
+// Returns a bit for each tray that fails, of the eight that start at lane `first`.
+inline fn try_eight(
+  trays: Trays,
+  spelled: Numbers,
+  disagreed: u64,
+  first: Int,
+  read: pure fn(Trays) -> Numbers,
+  conjure: pure fn(Heads, Number, Number) -> Heads,
+) -> u64 {
+  require 0 <= first <= lanes - 8
+  proved require keeps_lanes_apart(read) and is_read_both_ways(trays, spelled, disagreed, read)
+  claim every k in 0..64 {
+    has_bit(result, k) == (k < 8 and not passes(trays[first + k], read, conjure))
+  }
+
+  var eight = [u64(0); 8], numbers = [Number(0); 8]
+  for k in 0..8 { eight[k] = trays[first + k] }
+  for k in 0..8 { numbers[k] = spelled[first + k] }
+  missed = try_every_secret(eight, numbers, read, conjure)
+  failed = u64(u8.wrap(disagreed >> first) | missed)
+  prove every k in 0..64 {
+    has_bit(failed, k) == (k < 8 and (has_bit(disagreed, first + k) or (missed >> k) & 1 != 0))
+  } by bits
+
+  failed
 }
 
 // Turns and reads each of eight trays for all 64 secrets, and returns a bit for each that failed.

@@ -68,3 +68,82 @@ proof fn the_coins_cover_the_secrets(
     prove is_read_back(heads, spelled, 8 * (coin / 8) + coin % 8, read, conjure)
   }
 }
+
+// The lanes hold the next trays of a team's batches, after the first `dealt` of each.
+spec fn is_deal(trays: Trays, seed: u64, team: Size, dealt: Int) -> Bool {
+  every lane in 0..lanes {
+    trays[lane] == dealers.word(
+      seed,
+      dealers.count * team + lane % dealers.count,
+      dealt + lane / dealers.count,
+    )
+  }
+}
+
+spec fn is_read_both_ways(
+  trays: Trays,
+  spelled: Numbers,
+  disagreed: u64,
+  read: pure fn(Trays) -> Numbers,
+) -> Bool {
+  every k in 0..lanes {
+    spelled[k] == reading(read, trays[k])
+      and has_bit(disagreed, k) == (spelled[k] != trick.read_coin_by_coin(trays[k]))
+  }
+}
+
+// If a failure has been counted, then the tray that's named is one of the team's, and it fails.
+spec fn is_tally(
+  failures: Int,
+  first_failure: Heads?,
+  earliest: Int,
+  size: Size,
+  seed: u64,
+  team: Size,
+  read: pure fn(Trays) -> Numbers,
+  conjure: pure fn(Heads, Number, Number) -> Heads,
+) -> Bool {
+  heads = first_failure else return failures == 0 and earliest == size
+  failures > 0
+    and 0 <= earliest < size
+    and not passes(heads, read, conjure)
+    and heads
+      == dealers.word(seed, dealers.count * team + earliest / batch_size, earliest % batch_size)
+}
+
+// The first `dealt` trays of each batch pass, apart from any that weren't asked for.
+spec fn have_passed(
+  dealt: Int,
+  size: Size,
+  seed: u64,
+  team: Size,
+  read: pure fn(Trays) -> Numbers,
+  conjure: pure fn(Heads, Number, Number) -> Heads,
+) -> Bool {
+  every batch in 0..dealers.count {
+    every n in 0..dealt {
+      batch * batch_size + n >= size
+        or passes(dealers.word(seed, dealers.count * team + batch, n), read, conjure)
+    }
+  }
+}
+
+proof fn the_batches_cover_the_team(
+  size: Size,
+  seed: u64,
+  team: Size,
+  read: pure fn(Trays) -> Numbers,
+  conjure: pure fn(Heads, Number, Number) -> Heads,
+) {
+  require size <= team_size and team * team_size + size <= Int.max_value()
+  claim if have_passed(min(size, batch_size), size, seed, team, read, conjure) {
+    every i in team * team_size..team * team_size + size {
+      passes(nth_tray(seed, i), read, conjure)
+    }
+  }
+
+  claim every i in 0..size {
+    dealers.word(seed, dealers.count * team + i / batch_size, i % batch_size)
+      == nth_tray(seed, team * team_size + i)
+  }
+}
