@@ -86,7 +86,31 @@ spec fn nth_tray(seed: u64, index: Int) -> Heads {
   dealers.word(seed, index / batch_size, index % batch_size)
 }
 
+// The report counts the seed's trays from `start` up to `end`. It has no failures just if they all
+// pass, and a tray that it names does fail.
+spec fn Report.is_true_of(
+  self,
+  seed: u64,
+  start: Int,
+  end: Int,
+  read: pure fn(Trays) -> Numbers,
+  conjure: pure fn(Heads, Number, Number) -> Heads,
+) -> Bool {
+  0 <= start <= end <= Int.max_value()
+    and @trays == end - start
+    and ((@failures == 0) == every i in start..end { passes(nth_tray(seed, i), read, conjure) })
+    and if @first_failure is some(heads) { not passes(heads, read, conjure) }
+}
+
 pub fn run(trays: TrayCount, seed: u64) -> Report {
+  claim result.is_true_of(
+    seed,
+    0,
+    trays,
+    group => side_by_side.read(group),
+    (heads, spelled, secret) => trick.conjure(heads, spelled, secret),
+  )
+
   run_on(
     trays,
     seed,
@@ -95,23 +119,60 @@ pub fn run(trays: TrayCount, seed: u64) -> Report {
   )
 }
 
-// The two roles are parameters, so that tests can see a faulty one caught.
+// The two roles are parameters, so that tests can see a faulty one caught, and so that the claim
+// covers faulty ones too.
 fn run_on(
   trays: TrayCount,
   seed: u64,
   read: pure fn(Trays) -> Numbers,
   conjure: pure fn(Heads, Number, Number) -> Heads,
 ) -> Report {
-  parallel.fold(
-    (trays - 1) / team_size + 1,
-    parts,
-    Report {},
-    (edit report, team) => {
-      size = min(team_size, trays - team * team_size)
-      report.add(try_team(seed, team, size, read, conjure))
-    },
-    (edit report, take later) => report.add(later),
-  )
+  proved require keeps_lanes_apart(read)
+  claim result.is_true_of(seed, 0, trays, read, conjure)
+
+  teams = (trays - 1) / team_size + 1
+  share = (teams - 1) / parts + 1
+  reports = parallel.filled_by((teams - 1) / share + 1, part => {
+    try_teams(trays, seed, part * share, min((part + 1) * share, teams), read, conjure)
+  })
+
+  var report = Report {}
+  for part, later in reports {
+    invariant report.is_true_of(seed, 0, trays_before(part * share, trays), read, conjure)
+
+    report.add(later)
+  }
+
+  report
+}
+
+// Tries the teams from `start` up to `end`, of a check of this many trays.
+fn try_teams(
+  trays: TrayCount,
+  seed: u64,
+  start: Size,
+  end: Size,
+  read: pure fn(Trays) -> Numbers,
+  conjure: pure fn(Heads, Number, Number) -> Heads,
+) -> Report {
+  proved require keeps_lanes_apart(read)
+  proved require start <= end and (end - 1) * team_size < trays
+  claim result.is_true_of(seed, trays_before(start, trays), trays_before(end, trays), read, conjure)
+
+  var report = Report {}
+  for team in start..end {
+    invariant report.is_true_of(
+      seed,
+      trays_before(start, trays),
+      trays_before(team, trays),
+      read,
+      conjure,
+    )
+
+    report.add(try_team(seed, team, min(team_size, trays - team * team_size), read, conjure))
+  }
+
+  report
 }
 
 // Tries the first `size` trays of a team's batches.
@@ -124,12 +185,7 @@ simd fn try_team(
 ) -> Report {
   proved require keeps_lanes_apart(read)
   proved require size <= team_size and team * team_size + size <= Int.max_value()
-  claim result.trays == size
-  claim (result.failures == 0) == every i in team * team_size..team * team_size + size {
-    passes(nth_tray(seed, i), read, conjure)
-  }
-
-  claim if result.first_failure is some(heads) { not passes(heads, read, conjure) }
+  claim result.is_true_of(seed, team * team_size, team * team_size + size, read, conjure)
 
   var failures = 0, first_failure: Heads? = none, earliest = size
   var dealing = Dealers(seed, team)

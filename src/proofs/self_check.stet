@@ -147,3 +147,5 @@ proof fn the_batches_cover_the_team(
       == nth_tray(seed, team * team_size + i)
   }
 }
+
+spec fn trays_before(team: Int, trays: Int) -> Int { min(team * team_size, trays) }
