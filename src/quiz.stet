@@ -35,6 +35,13 @@ pub type Question =
 
 // A guided round starts with the count under each mask.
 pub fn Round.questions(self, is_guided: Bool) -> List<Question> {
+  // A turner is never asked for the name, which `is_right` only vouches for in a reader's round.
+  claim result.has(:number)
+  claim result.has(:name) == (@role == :read) and result.has(:coin) == (@role == :turn)
+  claim every mask: Mask {
+    result.has(:count(mask)) == (is_guided and trick.weight(mask) < @tray.coins)
+  }
+
   var questions = List<Question>()
   if is_guided {
     for mask in @tray.masks() { questions.push(:count(mask)) }
@@ -53,6 +60,10 @@ pub fn Round.is_right(self, question: Question, answer: Int) -> Bool {
   // A coin is right if it's on the tray and the partner would read the secret, and only then.
   claim if question is :coin {
     result == (0 <= answer < @tray.coins and trick.read(trick.turn(@tray.heads, answer)) == @secret)
+  }
+
+  claim if question is :count(mask) {
+    result == (answer == trick.count_coin_by_coin(@tray.heads, mask))
   }
 
   claim if question is :number { result == (answer == trick.read_coin_by_coin(@tray.heads)) }

@@ -34,3 +34,15 @@ test "replies" {
   expect is_quit(each("q", " QUIT")) and not is_quit("")
   expect Question.number.parse_reply("?") == :show_me
 }
+
+test "only the count of the heads under a mask is marked right" (word: u64, mask: Mask) {
+  round = Round(each(Role.all), Tray(each(2, 8, 64), word), 1)
+  var count = 0
+  for coin in 0..round.tray.coins {
+    count += Int((round.tray.heads >> coin) & 1 == 1 and (coin / 2.pow(mask)) % 2 == 1)
+  }
+
+  for answer in 0..=64 {
+    expect round.is_right(:count(mask), answer) == (answer == count)
+  }
+}

@@ -24,6 +24,19 @@ pub fn Session.deal(edit self, role: Role, coins: CoinCount) -> Round {
 }
 
 pub fn Session.play(edit self, round: Round, is_guided: Bool) -> Outcome {
+  // A round is right just if each of its questions was asked once, and answered right.
+  claim before Session.ask(_, played, question) {
+    played == round and round.questions(is_guided).get(Session.ask.calls.size) == question
+  }
+
+  claim if succeeds {
+    (result == :right) == every Session.ask(_, _, _) returned outcome { outcome == :right }
+  }
+
+  claim if succeeds and result == :right {
+    Session.ask.calls.size == round.questions(is_guided).size
+  }
+
   Console.print("{scene(round)}\n\n{drawing.whole(round.tray)}")
   var outcome = Outcome.right
   for question in round.questions(is_guided) {
@@ -45,7 +58,18 @@ fn scene(round: Round) -> Text {
   }
 }
 
+// The learner's latest reply was the right answer.
+spec fn was_answered_right(round: Round, question: Question) -> Bool {
+  last Question.parse_reply(_, _) returned :answer(answer) and round.is_right(question, answer)
+}
+
 fn Session.ask(edit self, round: Round, question: Question) -> Outcome {
+  claim if succeeds { (result == :right) == was_answered_right(round, question) }
+  claim before Console.print(line) { (line == "Right.") == was_answered_right(round, question) }
+  claim before Question.parse_reply(asked, line) {
+    asked == question and last Session.prompt(_, _) returned some(typed) and typed == line
+  }
+
   loop {
     line = @prompt(question.prompt()) else return :stopped
     match question.parse_reply(line) {

@@ -8,13 +8,28 @@ pub type Tray { pub readonly coins: CoinCount, pub readonly heads: Heads }
   claim (@heads & ~places(@coins)) == 0
 
 // Returns a word with a bit set for each coin of such a tray.
-fn places(coins: CoinCount) -> Heads { u64.max_value() >> (64 - coins) }
+fn places(coins: CoinCount) -> Heads {
+  claim every coin in 0..64 { trick.is_heads(result, coin) == (coin < coins) }
+
+  u64.max_value() >> (64 - coins)
+}
 
 // Lays out as many of the word's low bits as there are coins.
-pub fn Tray.new(coins: CoinCount, word: u64) -> Tray { Tray { coins, heads: word & places(coins) } }
+pub fn Tray.new(coins: CoinCount, word: u64) -> Tray {
+  claim result.coins == coins
+  claim every coin in 0..64 {
+    trick.is_heads(result.heads, coin) == (coin < coins and trick.is_heads(word, coin))
+  }
+
+  Tray { coins, heads: word & places(coins) }
+}
 
 // Returns the masks that cover any of its coins, lightest first.
-pub fn Tray.masks(self) -> List<Mask> { List.filled_by(@coins.trailing_zeros(), mask => mask) }
+pub fn Tray.masks(self) -> List<Mask> {
+  claim every mask: Mask { result.has(mask) == (trick.weight(mask) < @coins) }
+
+  List.filled_by(@coins.trailing_zeros(), mask => mask)
+}
 
 pub fn Tray.spells(self) -> Number {
   claim result == trick.read_coin_by_coin(@heads)

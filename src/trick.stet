@@ -20,9 +20,17 @@ const masks: [u64; 6] = [
 ]
 
 // What a mask adds to the number if it has an odd count of heads. Learners know it by this name.
-pub fn weight(mask: Mask) -> Number { 1 << mask }
+pub fn weight(mask: Mask) -> Number {
+  claim result == [1, 2, 4, 8, 16, 32][mask]
 
-pub fn has_weight(number: Number, mask: Mask) -> Bool { (number >> mask) & 1 == 1 }
+  1 << mask
+}
+
+pub fn has_weight(number: Number, mask: Mask) -> Bool {
+  claim result == (number / weight(mask) % 2 == 1)
+
+  (number >> mask) & 1 == 1
+}
 
 pub fn covers(mask: Mask, coin: Number) -> Bool {
   claim result == has_weight(coin, mask)
@@ -32,9 +40,20 @@ pub fn covers(mask: Mask, coin: Number) -> Bool {
 
 // This is the count that a conjuror makes by eye.
 pub fn heads_under(heads: Heads, mask: Mask) -> Int {
+  claim result == count_coin_by_coin(heads, mask) by bits
   claim (result % 2 == 1) == has_weight(read(heads), mask) by bits
 
   (heads & masks[mask]).count_ones()
+}
+
+// The same count with no masks: the heads whose position has this binary digit.
+pub spec fn count_coin_by_coin(heads: Heads, mask: Mask) -> Int {
+  var count = 0
+  for coin in 0..64 {
+    count += Int(is_heads(heads, coin) and (coin >> mask) % 2 == 1)
+  }
+
+  count
 }
 
 // Returns the number that the parities under the six masks spell.
