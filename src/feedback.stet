@@ -22,8 +22,47 @@ pub fn solution(round: Round, question: Question) -> Text {
   }
 }
 
+// These are the masks that the answer has wrong, and none that it has right.
+spec fn are_the_wrong_masks(masks: [Mask], answer: Number, right: Number) -> Bool {
+  every mask: Mask {
+    masks.has(mask) == (trick.has_weight(answer, mask) != trick.has_weight(right, mask))
+  }
+}
+
 pub fn correction(round: Round, question: Question, answer: Int) -> Text {
   require answer >= 0
+  proved require not round.is_right(question, answer)
+
+  // Only the learner's own tray is drawn, under just the masks that went wrong.
+  claim before drawing.under_masks(drawn, masks) {
+    drawn == round.tray and match question {
+      :count(mask) => masks == [mask]
+      :number =>
+        answer < 64 and are_the_wrong_masks(masks, answer, trick.read_coin_by_coin(drawn.heads))
+      else => false
+    }
+  }
+
+  claim if question is :count(_) or (question is :number and answer < round.tray.coins) {
+    any drawing.under_masks(_, _) returned panels { result.contains(panels) }
+  }
+
+  // The masks are named too. For a coin, they're those that the partner would then misread.
+  claim before listed(_, masks) {
+    answer < 64 and match question {
+      :number => are_the_wrong_masks(masks, answer, trick.read_coin_by_coin(round.tray.heads))
+      :coin => are_the_wrong_masks(
+        masks,
+        trick.read_coin_by_coin(trick.turn(round.tray.heads, answer)),
+        round.secret,
+      )
+      else => false
+    }
+  }
+
+  claim if question is :number | :coin and answer < round.tray.coins {
+    any listed(_, _) returned names { result.contains(names) }
+  }
 
   diagnosis = match question {
     :count(mask) => wrong_count(round.tray, mask, answer)
@@ -47,9 +86,7 @@ pub fn no_coin_turned(round: Round) -> Text {
 // Returns the masks whose weight is in one of the numbers and not in the other.
 fn masks_gone_wrong(tray: Tray, answer: Number, right: Number) -> List<Mask> {
   require answer < tray.coins, right < tray.coins
-  claim every mask: Mask {
-    result.has(mask) == (trick.has_weight(answer, mask) != trick.has_weight(right, mask))
-  }
+  claim are_the_wrong_masks(result, answer, right)
 
   tray.masks().filter(mask => trick.has_weight(answer ^ right, mask))
 }
@@ -67,6 +104,13 @@ fn wrong_count(tray: Tray, mask: Mask, answer: Int) -> Text {
 
 fn wrong_number(tray: Tray, answer: Int) -> Text {
   require answer >= 0
+  claim if answer < tray.coins {
+    any drawing.under_masks(_, _) returned panels { result.contains(panels) }
+  }
+
+  claim if answer < tray.coins {
+    any listed(_, _) returned names { result.contains(names) }
+  }
 
   sum = working.sum_of_odd_masks(tray)
   if answer >= tray.coins {
@@ -83,18 +127,18 @@ fn wrong_number(tray: Tray, answer: Int) -> Text {
     }
   })
 
-  """
-    No, {answer} goes wrong at {listed("mask", masks)}.
-
-    {drawing.under_masks(tray, masks)}
-
-    {slips.join("\n")}
-    {sum}
-    """
+  heading = "No, {answer} goes wrong at {listed("mask", masks)}."
+  panels = drawing.under_masks(tray, masks)
+  text = "{heading}\n\n{panels}\n\n{slips.join("\n")}\n{sum}"
+  prove appears_at(text, panels, heading.size + 2)
+  text
 }
 
 fn wrong_coin(round: Round, answer: Int) -> Text {
   require answer >= 0
+  claim if answer < round.tray.coins {
+    any listed(_, _) returned names { result.contains(names) }
+  }
 
   tray = round.tray
   outcome = if answer >= tray.coins {
@@ -102,6 +146,17 @@ fn wrong_coin(round: Round, answer: Int) -> Text {
   } else {
     misread = tray.turned(answer).spells()
     columns = masks_gone_wrong(tray, answer, tray.coin_to_turn(round.secret))
+    prove misread == tray.spells() ^ answer by {
+      trick.a_turn_combines_its_position(tray.heads, answer)
+    }
+
+    prove are_the_wrong_masks(columns, misread, round.secret) by {
+      prove answer ^ tray.coin_to_turn(round.secret) == misread ^ round.secret
+      prove every mask: Mask {
+        columns.has(mask) == trick.has_weight(misread ^ round.secret, mask)
+      }
+    }
+
     """
       No, your partner would read {secrets.name(misread)}, which is secret {misread}.
       Your {answer} goes wrong in {listed("column", columns)}.

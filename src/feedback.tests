@@ -29,6 +29,45 @@ test "miscounting any masks gets just those masks drawn" (word: u64, miscounted:
   }
 }
 
+test "each mask that went wrong is called odd or even as it really is" (word: u64, slips: Number) {
+  tray = Tray(each(2, 8, 64), word)
+  right = trick.read_coin_by_coin(tray.heads)
+  answer = right ^ (slips % tray.coins)
+  if answer == right { return }
+
+  expected = [1, 2, 4, 8, 16, 32].filter_map(weight => {
+    if (answer & weight) == (right & weight) { return none }
+    if (right & weight) != 0 {
+      return "Mask {weight} is odd, but you left out its {weight}."
+    }
+
+    "Mask {weight} is even, but you added its {weight}."
+  })
+
+  text = correction(Round(:turn, tray, 0), :number, answer)
+  expect text.lines().filter(line => line.starts_with("Mask ")).join("\n") == expected.join("\n")
+}
+
+test "any set of masks is named and drawn by its weights" {
+  chosen = each(1..64)
+  tray = Tray(64, 0x9e37_79b9_7f4a_7c15)
+  masks = tray.masks().filter(mask => (chosen >> mask) % 2 == 1)
+  weights = [1, 2, 4, 8, 16, 32].filter(weight => (chosen & weight) != 0)
+  expect numbers_in(listed("column", masks)) == weights
+
+  titles = drawing.under_masks(tray, masks).lines().filter(line => line.contains("mask"))
+  expect numbers_in(titles.join(" ")) == weights
+}
+
+fn numbers_in(text: Str) -> List<Int> {
+  text.replace(",", "").words().filter_map(word => word.to_int())
+}
+
+test "a number that the tray can't spell gets the whole sum, and blames no mask" {
+  expect correction(turning(6), :number, each(8, 12, 64))
+    == "No, 8 coins can only spell 0 to 7.\nOnly mask 4 is odd, so the tray spells 4."
+}
+
 test "a wrong coin shows what the partner would read, and the columns" {
   expect correction(turning(6), :coin, 7) == """
     No, your partner would read black dog, which is secret 3.

@@ -66,6 +66,18 @@ spec fn was_answered_right(round: Round, question: Question) -> Bool {
 fn Session.ask(edit self, round: Round, question: Question) -> Outcome {
   claim if succeeds { (result == :right) == was_answered_right(round, question) }
   claim before Console.print(line) { (line == "Right.") == was_answered_right(round, question) }
+  claim before feedback.correction(corrected, asked, answer) {
+    corrected == round
+      and asked == question
+      and last Question.parse_reply(_, _) returned reply
+      and reply == :answer(answer)
+  }
+
+  claim after Question.parse_reply(_, _) returned :answer(answer) {
+    round.is_right(question, answer) or feedback.correction called
+  }
+
+  claim after feedback.correction(_, _, _) returned text { Console.print(text) called }
   claim before Question.parse_reply(asked, line) {
     asked == question and last Session.prompt(_, _) returned some(typed) and typed == line
   }
