@@ -120,6 +120,29 @@ test "a seed deals the same trays again" with scenarios {
   })
 }
 
+test "without a seed, each run is dealt other trays" with scenarios {
+  with_tool(() => {
+    arguments = each("practice", "learn --lesson 6", "check --trays 1")
+    first =
+      output_of(arguments, "\n\n").lines().filter(line => not line.starts_with("Tried")).join("\n")
+    second =
+      output_of(arguments, "\n\n").lines().filter(line => not line.starts_with("Tried")).join("\n")
+    expect first != second
+  })
+}
+
+test "a long practice shows each tray with each secret about equally often" with scenarios {
+  with_tool(() => {
+    screen = output_of("practice --role turn --coins 2 --rounds 800 --seed 1", "?\n".repeat(1600))
+    for secret in 0..2 {
+      for faces in ["○ ○", "● ○", "○ ●", "● ●"] {
+        // The mean is 100, and the standard deviation is under 10.
+        expect 60 < screen.count("({secret}), and lays out:\n\n      0 1\n   0  {faces}\n") < 140
+      }
+    }
+  })
+}
+
 test "practice refuses a tray that the trick can't use" with scenarios {
   with_tool(() => {
     expect_refused("practice --coins 6", "2, 4, 8, 16, 32 or 64")

@@ -13,6 +13,8 @@ pub type Round { pub readonly role: Role, pub readonly tray: Tray, pub readonly 
 
 pub fn Round.new(role: Role, laid_out: Tray, secret: Number) -> Round {
   require secret < laid_out.coins
+  claim result.role == role and result.secret == secret
+  claim result.tray == if role == :turn { laid_out } else { laid_out.conjured(secret) }
 
   tray = match role {
     :read => laid_out.conjured(secret)
