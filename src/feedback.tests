@@ -82,6 +82,17 @@ test "a wrong coin shows what the partner would read, and the columns" {
     """
 }
 
+test "a learner who's shown the coin is shown the right one" (word: u64, whispered: Number) {
+  tray = Tray(each(2, 4, 8, 16, 32, 64), word)
+  round = Round(:turn, tray, whispered % tray.coins)
+  coin = trick.read_coin_by_coin(tray.heads) ^ round.secret
+  digits = coin.to_radix(2, tray.coins.trailing_zeros())
+  for text in [solution(round, :coin), no_coin_turned(round), correction(round, :coin, coin ^ 1)] {
+    expect text.ends_with("turn coin {coin}.")
+    expect text.replace(" ", "").contains("\ncoin{digits}={coin}\n")
+  }
+}
+
 test "the usual slips are named" {
   expect correction(turning(6), :coin, 6).contains("the secret's own number")
   expect correction(turning(6), :coin, 4).contains("the tray's own number")

@@ -29,6 +29,29 @@ test "turn takes a secret by name or by number" with scenarios {
   })
 }
 
+test "turn names the one coin that it turns, and read then gets the secret" (
+  word: u64,
+  whispered: u8,
+) with scenarios {
+  coins = each(2, 4, 8, 16, 32, 64)
+  secret = Int(whispered) % coins
+  var coin = secret
+  for at in 0..coins {
+    coin ^= if (word >> at) & 1 == 1 { at } else { 0 }
+  }
+
+  left = letters(coins, word ^ (u64(1) << coin))
+  with_tool(() => {
+    screen = output_of("turn {letters(coins, word)} {secret}").replace("/", "")
+    expect screen.ends_with("Turn coin {coin}, which leaves:\n{left}\n")
+    expect output_of("read {left}").contains("\nSecret {secret} is ")
+  })
+}
+
+fn letters(coins: Int, word: u64) -> Text {
+  List.filled_by(coins, coin => if (word >> coin) & 1 == 1 { "H" } else { "T" }).join("")
+}
+
 test "secrets lists them all" with scenarios {
   with_tool(() => {
     expect output_of("secrets")
