@@ -65,7 +65,6 @@ pub inline fn Dealers.next(edit self) -> Words {
   var words = [u64(0); count]
   for k in 0..count {
     invariant every j in 0..k { (words[j], @state(j)) == step(before.state(j)) }
-    invariant every j in k..count { @state(j) == before.state(j) }
 
     (dealt, state) = step((@a[k], @b[k], @c[k], @d[k]))
     words[k] = dealt

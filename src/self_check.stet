@@ -161,6 +161,7 @@ fn try_teams(
 
   var report = Report {}
   for team in start..end {
+    // Each team takes up at the tray where the one before it left off.
     invariant report.is_true_of(
       seed,
       trays_before(start, trays),
@@ -208,15 +209,12 @@ simd fn try_team(
       (spelled, disagreed) = read_both_ways(trays, read)
     }
 
-    prove is_deal(trays, seed, team, dealt / deals * deals)
     var failed = try_eight(trays, spelled, disagreed, first, read, conjure)
     prove every batch in 0..dealers.count {
       trays[first + batch] == dealers.word(seed, dealers.count * team + batch, dealt)
     }
 
     while failed != 0 {
-      invariant is_tally(failures, first_failure, earliest, size, seed, team, read, conjure)
-      invariant if failures == 0 { have_passed(dealt, size, seed, team, read, conjure) }
       invariant every k in 0..64 {
         if has_bit(failed, k) { k < 8 and not passes(trays[first + k], read, conjure) }
       }
@@ -256,13 +254,6 @@ inline fn deal(
   var trays = [u64(0); lanes]
   for n in 0..deals {
     invariant dealing.have_dealt(seed, team, dealt + n)
-    invariant every lane in 0..dealers.count * n {
-      trays[lane] == dealers.word(
-        seed,
-        dealers.count * team + lane % dealers.count,
-        dealt + lane / dealers.count,
-      )
-    }
 
     words = dealing.next()
     for k in 0..dealers.count { trays[dealers.count * n + k] = words[k] }

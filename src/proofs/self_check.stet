@@ -49,8 +49,6 @@ proof fn the_coins_cover_the_secrets(
       turns_coin(heads, spelled, coin, conjure)
         and is_read_back(heads, spelled, coin, read, conjure)
     }
-  } by {
-    prove every n in 0..64 { 0 <= spelled ^ n < 64 and spelled ^ (spelled ^ n) == n }
   }
 
   prove every secret in 0..64 {
@@ -63,7 +61,6 @@ proof fn the_coins_cover_the_secrets(
   } by {
     spec coin = spelled ^ secret
     prove spelled ^ coin == secret
-    prove 8 * (coin / 8) + coin % 8 == coin
     prove turns_coin(heads, spelled, 8 * (coin / 8) + coin % 8, conjure)
     prove is_read_back(heads, spelled, 8 * (coin / 8) + coin % 8, read, conjure)
   }
