@@ -119,8 +119,22 @@ pub fn run(trays: TrayCount, seed: u64) -> Report {
   )
 }
 
-// The two roles are parameters, so that tests can see a faulty one caught, and so that the claim
-// covers faulty ones too.
+// Nothing calls this, and it has to stay that way. A function is only proved for the closures that
+// it's passed, and the real roles never fail, so a check that caught nothing could be proved of
+// them. This has `run_on` and its helpers proved for any roles, however faulty.
+pub fn run_on_any_roles(
+  trays: TrayCount,
+  seed: u64,
+  read: pure fn(Trays) -> Numbers,
+  conjure: pure fn(Heads, Number, Number) -> Heads,
+) -> Report {
+  proved require keeps_lanes_apart(read)
+  claim result.is_true_of(seed, 0, trays, read, conjure)
+
+  run_on(trays, seed, read, conjure)
+}
+
+// The two roles are parameters, so that tests can see a faulty one caught.
 fn run_on(
   trays: TrayCount,
   seed: u64,
