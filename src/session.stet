@@ -64,8 +64,16 @@ spec fn was_answered_right(round: Round, question: Question) -> Bool {
 }
 
 fn Session.ask(edit self, round: Round, question: Question) -> Outcome {
+  // Only a reply that's understood, or the learner stopping, ends a step.
+  claim if succeeds { (result == :stopped) == (Session.prompt(_, _) returned none) }
+  claim if succeeds and result != :stopped {
+    last Question.parse_reply(_, _) returned reply and reply != :unclear
+  }
+
+  // The learner is told "Right." just for a right answer, and is corrected for a wrong one.
   claim if succeeds { (result == :right) == was_answered_right(round, question) }
   claim before Console.print(line) { (line == "Right.") == was_answered_right(round, question) }
+  claim if succeeds and result == :right { Console.print("Right.") called }
   claim before feedback.correction(corrected, asked, answer) {
     corrected == round
       and asked == question
@@ -78,6 +86,8 @@ fn Session.ask(edit self, round: Round, question: Question) -> Outcome {
   }
 
   claim after feedback.correction(_, _, _) returned text { Console.print(text) called }
+
+  // What's marked is what was typed.
   claim before Question.parse_reply(asked, line) {
     asked == question and last Session.prompt(_, _) returned some(typed) and typed == line
   }
