@@ -7,6 +7,9 @@
 - SPEC.md says that the tray is one word. That's taken to bind the self-check too, so it turns and
   reads whole words, by the trainer's own steps. Giving each coin a vector of its own across many
   trays should be faster still, but would no longer check the method that's taught.
+- Rule 6 doesn't say which masks are wrong in an answer that no masks could give. A number or a coin
+  that's too large for the tray, or "none", is shown the right working and blames no mask. A wrong
+  name is traced to its color and animal.
 
 ## Rules that must always hold
 1. Whatever the tray and the secret, exactly one coin is turned, even if the tray already spelled
@@ -23,7 +26,8 @@
 - Each step of a round is put right before the next is asked, so one slip is only reported once.
 - A round counts as right only if every step was right the first time. Asking to be shown is a miss.
 - A reply that can't be understood is asked for again, and costs nothing. A number that's too large
-  for the tray is a wrong answer, and so is "none" for the coin.
+  for the tray is a wrong answer, and so is "none" for the coin. One of 2^63 or more isn't
+  understood.
 - In a round, the reader has to give the secret's name, and not its number.
 - A lesson is passed by four right rounds: reading and turning with the masks counted one by one,
   and then both without. A missed round is dealt again on a new tray.
