@@ -194,6 +194,15 @@ test "a missed drill is dealt again" with scenarios {
   })
 }
 
+test "a missed drill isn't dealt again on the tray whose answers were just shown" with scenarios {
+  with_tool(() => {
+    screen = output_of("learn --seed 1", "?\n".repeat(100))
+    trays = screen.split_text("You walk in and see:").list()[1..].map(round => round.lines()[3])
+    expect trays.size == 33
+    for at in 1..trays.size { expect trays[at] != trays[at - 1] }
+  })
+}
+
 test "a learner who stops is told how to carry on" with scenarios {
   with_tool(() => {
     screen = output_of("learn --lesson 3", each("", "q\n", "\nq\n", "\n\n?\nq\n"))
