@@ -116,6 +116,11 @@ fn teach(edit learner: Session, page: Page) -> Bool {
 
 // Returns false if the learner stopped.
 fn drill(edit learner: Session, coins: CoinCount) -> Bool {
+  // A learner who has just been shown a tray's answers can't pass by copying them.
+  claim before Session.play(_, round, _) {
+    if last Session.play(_, missed, _) returned :missed { round.tray != missed.tray }
+  }
+
   var passed = 0
   while drills.get(passed) is some(next) {
     Console.print("\nDrill {passed + 1} of {drills.size}")
