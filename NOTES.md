@@ -30,8 +30,9 @@
   understood.
 - In a round, the reader has to give the secret's name, and not its number.
 - A lesson is passed by four right rounds: reading and turning with the masks counted one by one,
-  and then both without. A missed round is dealt again on a new tray.
+  and then both without. A missed round is dealt again, and never on the tray that was missed.
 - The end of input stops a session as `q` does, with exit code 0. An unfinished round isn't scored.
 - The self-check passes a turn only if it changes just the coin that the tray's number xor the
   secret names, and the tray is then read as the secret.
-- A tray of n coins passes the first n secrets. Every tray and every secret is equally likely.
+- A tray of n coins passes the first n secrets. Every tray and every secret is equally likely, except
+  that a round that's dealt again leaves out the missed tray.

@@ -121,13 +121,17 @@ fn drill(edit learner: Session, coins: CoinCount) -> Bool {
     if last Session.play(_, missed, _) returned :missed { round.tray != missed.tray }
   }
 
-  var passed = 0
-  while drills.get(passed) is some(next) {
-    Console.print("\nDrill {passed + 1} of {drills.size}")
-    match learner.play(learner.deal(next.role, coins), next.is_guided) {
-      :right => passed += 1
-      :missed => Console.print("\nTry that again on a new tray.")
-      :stopped => return false
+  for index, next in drills {
+    var round = learner.deal(next.role, coins)
+    loop {
+      Console.print("\nDrill {index + 1} of {drills.size}")
+      match learner.play(round, next.is_guided) {
+        :right => break
+        :missed => Console.print("\nTry that again on a new tray.")
+        :stopped => return false
+      }
+
+      round = learner.deal_again(round)
     }
   }
 

@@ -29,6 +29,17 @@ pub fn deal(edit rng: random.Rng, role: Role, coins: CoinCount) -> Round {
   Round(role, laid_out, rng.below(coins))
 }
 
+// Deals a round like the missed one, on any other tray. Two coins make only four trays, so a plain
+// deal would often bring the same one back.
+pub fn deal_again(edit rng: random.Rng, missed: Round) -> Round {
+  claim result.tray != missed.tray
+
+  loop {
+    round = deal(edit rng, missed.role, missed.tray.coins)
+    if round.tray != missed.tray { return round }
+  }
+}
+
 pub type Question =
   | count(Mask)  // the heads under one mask
   | number       // what the tray spells

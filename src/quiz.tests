@@ -62,6 +62,15 @@ test "on a small tray, a reader gets every tray equally often" {
   expect_even(deal_many(20_000, :read, coins).map(round => Int(round.tray.heads)), 1 << coins)
 }
 
+test "a missed round is dealt again in the same role, and on every other tray equally often" {
+  coins: CoinCount = each(2, 4)
+  var rng = random.new(1)
+  missed = deal(edit rng, each(Role.all), coins)
+  rounds = List.filled_by(5000, _ => deal_again(edit rng, missed))
+  expect rounds.all(round => round.role == missed.role and round.tray.coins == coins)
+  expect_even(rounds.map(round => Int(round.tray.heads ^ missed.tray.heads) - 1), (1 << coins) - 1)
+}
+
 test "on a large tray, every row and every coin to turn is equally likely" {
   coins: CoinCount = each(16, 32, 64)
   rounds = deal_many(20_000, :turn, coins)

@@ -23,6 +23,8 @@ pub fn Session.deal(edit self, role: Role, coins: CoinCount) -> Round {
   quiz.deal(edit @rng, role, coins)
 }
 
+pub fn Session.deal_again(edit self, missed: Round) -> Round { quiz.deal_again(edit @rng, missed) }
+
 pub fn Session.play(edit self, round: Round, is_guided: Bool) -> Outcome {
   // A round is right just if each of its questions was asked once, and answered right.
   claim before Session.ask(_, played, question) {
