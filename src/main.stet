@@ -50,6 +50,12 @@ fn check(options: Check) -> u8 {
       and code == result
   }
 
+  // The seed that it prints, and any that it's given, is the one that deals the trays.
+  claim before self_check.run(_, dealt_from) {
+    Console.print("Trying random trays against all 64 secrets, with seed {dealt_from}.") called
+      and if options.seed is some(given) { dealt_from == given }
+  }
+
   seed = seed_or_random(options.seed)
   Console.print("Trying random trays against all 64 secrets, with seed {seed}.")
   _ = Stdout.flush()
