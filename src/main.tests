@@ -106,6 +106,33 @@ test "one wrong or shown step costs its round, and no other" with scenarios {
   })
 }
 
+test "asking to be shown works through the step that was asked, and no other" with scenarios {
+  with_tool(() => {
+    screen = output_of("practice --guided --coins 4 --rounds 2 --seed 2", "?\n".repeat(8))
+    shown = screen.split_text("? \n").list()[1..]
+    expect screen.count("\n   0  ● ○ ● ○\n") == 2 and shown.size == 8
+
+    // Both rounds have that tray, so they start with the same three steps.
+    for first in [0, 4] {
+      expect shown[first].lines()[..5]
+        == ["      mask 1", "      0 1 2 3", "   0  · ○ · ○", "      0 heads: even", ""]
+      expect shown[first + 1].lines()[..5]
+        == ["      mask 2", "      0 1 2 3", "   0  · · ● ○", "      1 head: odd", ""]
+      expect shown[first + 2].lines()[..6] == [
+        "      mask 1              mask 2",
+        "      0 1 2 3             0 1 2 3",
+        "   0  · ○ · ○             · · ● ○",
+        "      0 heads: even       1 head: odd",
+        "",
+        "Only mask 2 is odd, so the tray spells 2.",
+      ]
+    }
+
+    expect shown[3].starts_with("Secret 2 is black cat: black is 0, and cat adds 2.\n")
+    expect shown[7].contains("differ, and turn coin 0.\n")
+  })
+}
+
 test "an unclear reply is asked again, and costs nothing" with scenarios {
   with_tool(() => {
     screen = pupil.sit_through("practice --rounds 1", (index, answer) => {

@@ -34,12 +34,20 @@ fn answer_to(screen: Str) -> Text {
   }
 
   if question.starts_with("What number") { return "{spelled}" }
-  if question.starts_with("Which coin") { return "{spelled ^ number_in(lines[scene])}" }
+  if question.starts_with("Which coin") {
+    secret = number_in(lines[scene])
+    expect lines[scene].contains("whispers \"{name_of(secret)}\"")
+    return "{spelled ^ secret}"
+  }
 
   expect question == "What is the secret called? "
+  name_of(spelled)
+}
+
+fn name_of(secret: Int) -> Text {
   colors = "black red orange yellow green blue purple white".words().list()
   animals = "ant bear cat dog eel fox goat hare".words().list()
-  "{colors[spelled / 8]} {animals[spelled % 8]}"
+  "{colors[secret / 8]} {animals[secret % 8]}"
 }
 
 // Returns the positions of the heads, in the rows down to the first blank line.
