@@ -165,8 +165,10 @@ test "stopping or running out of input scores only the finished rounds" with sce
 
 test "a seed deals the same trays again" with scenarios {
   with_tool(() => {
-    expect output_of("practice --seed 5") == output_of("practice --seed 5")
-    expect output_of("practice --seed 5") != output_of("practice --seed 6")
+    command = each("practice", "learn --lesson 6")
+    screen = output_of("{command} --seed 5", "\n\n")
+    expect screen == output_of("{command} --seed 5", "\n\n")
+    expect screen != output_of("{command} --seed 6", "\n\n")
   })
 }
 
@@ -197,6 +199,39 @@ test "practice refuses a tray that the trick can't use" with scenarios {
   with_tool(() => {
     expect_refused("practice --coins 6", "2, 4, 8, 16, 32 or 64")
     expect_refused("practice --rounds 0", "--rounds")
+  })
+}
+
+// Returns the role and the size of each round that's on the screen, as in "turn 16, guided".
+fn rounds_played(screen: Str, heading: Str) -> List<Text> {
+  screen.split_text("\n{heading} ").list()[1..].map(round => {
+    parts = round.split_text("\n\n").list()
+    role = if parts[0].contains("The audience whispers") { "turn" } else { "read" }
+    coins = parts[1].count("●") + parts[1].count("○")
+    if parts[2].starts_with("How many heads") { "{role} {coins}, guided" } else { "{role} {coins}" }
+  })
+}
+
+test "practice takes the roles in turn, unless one is chosen" with scenarios {
+  with_tool(() => {
+    (options, expected) = each(
+      ("", "read 64; turn 64; read 64"),
+      ("--role read --coins 8", "read 8; read 8; read 8"),
+      ("--role turn --guided", "turn 64, guided; turn 64, guided; turn 64, guided"),
+    )
+
+    screen = pupil.sit_through("practice --rounds 3 {options}", (_, answer) => answer)
+    expect rounds_played(screen, "Round").join("; ") == expected
+  })
+}
+
+test "each lesson drills both roles on its own tray, guided and then not" with scenarios {
+  with_tool(() => {
+    expected = [2, 4, 8, 16, 32, 64].flat_map(coins => {
+      ["read {coins}, guided", "turn {coins}, guided", "read {coins}", "turn {coins}"]
+    })
+
+    expect rounds_played(pupil.sit_through("learn", (_, answer) => answer), "Drill") == expected
   })
 }
 
