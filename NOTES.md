@@ -7,9 +7,17 @@
 - SPEC.md says that the tray is one word. That's taken to bind the self-check too, so it turns and
   reads whole words, by the trainer's own steps. Giving each coin a vector of its own across many
   trays should be faster still, but would no longer check the method that's taught.
-- Rule 6 doesn't say which masks are wrong in an answer that no masks could give. A number or a coin
-  that's too large for the tray, or "none", is shown the right working and blames no mask. A wrong
-  name is traced to its color and animal.
+- Rule 6 doesn't say which masks are wrong in an answer that no masks could give, so such an answer
+  blames none. A coin that's too large for the tray, or "none", is shown the right working, and a
+  wrong name is shown the right color and animal. A number that's too large is only told the sum of
+  the odd masks. Should it also be shown the count under every mask, as `?` is? That would help a
+  learner who added up the heads' positions, but would show masks that they may have had right.
+- Rule 6 works out the wrong masks from the number alone. So a learner who counts every mask right,
+  and then adds 1 + 2 + 4 up to 8, is told of four wrong masks. Should a guided round, which has
+  seen the counts, blame the sum instead?
+- SPEC.md doesn't say how a tray is typed. Separators are ignored wherever they are, so
+  `TTHHTHT/TTTHHTHTT` is read as two rows of eight. Should uneven rows be refused? That would catch
+  a coin left out of one row and one too many in another, which now give a wrong secret.
 
 ## Rules that must always hold
 1. Whatever the tray and the secret, exactly one coin is turned, even if the tray already spelled
