@@ -133,6 +133,47 @@ test "asking to be shown works through the step that was asked, and no other" wi
   })
 }
 
+test "a guided round blames the sum, and not the masks that were counted right" with scenarios {
+  with_tool(() => {
+    arguments = "practice --role read --coins 16 --rounds 1 --seed 19 --guided"
+    expect output_of(arguments, "5\n3\n3\n4\n8\nblack hare\n").ends_with("""
+      How many heads are under mask 8? Right.
+
+      What number does the tray spell? No, the counting is done, so the slip is in the sum.
+      Add up the odd masks: the tray spells 1 + 2 + 4 = 7.
+
+      What is the secret called? Right.
+
+      You got 0 of 1 round right.
+
+      """)
+  })
+}
+
+test "a guided round doesn't blame a count again once it has been put right" with scenarios {
+  with_tool(() => {
+    arguments = "practice --role turn --coins 8 --rounds 1 --seed 21 --guided"
+    expect output_of(arguments, "0\n1\n1\n6\n2\n").ends_with("""
+      How many heads are under mask 2? No, it's 0 and not 1. That would put the tray's number out by 2.
+
+            mask 2
+            0 1 2 3 4 5 6 7
+         0  · · ○ ○ · · ○ ○
+            0 heads: even
+
+      How many heads are under mask 4? Right.
+
+      What number does the tray spell? No, the counting is done, so the slip is in the sum.
+      Only mask 4 is odd, so the tray spells 4.
+
+      Which coin do you turn? Right.
+
+      You got 0 of 1 round right.
+
+      """)
+  })
+}
+
 test "an unclear reply is asked again, and costs nothing" with scenarios {
   with_tool(() => {
     screen = pupil.sit_through("practice --rounds 1", (index, answer) => {
