@@ -174,6 +174,101 @@ test "a guided round doesn't blame a count again once it has been put right" wit
   })
 }
 
+type Counting = right | miscounted | shown
+
+test "however the counts went, a guided round blames a wrong number on just the sum" (
+  seed: u64,
+  counts: [Counting; 6],
+  slip: u8,
+) with scenarios {
+  masks = 1 + Int(seed % 6)
+  coins = 1 << masks
+
+  // A lesson starts with two presses of Enter, and its turning round comes after a reading one.
+  (command, first_count) = each(
+    ("practice --guided --rounds 1 --coins {coins} --role read", 0),
+    ("practice --guided --rounds 1 --coins {coins} --role turn", 0),
+    ("learn --lesson {masks}", 2),
+    ("learn --lesson {masks}", 2 + masks + 2),
+  )
+
+  with_tool(() => {
+    var spelled = 0
+    screen = pupil.sit_through("{command} --seed {seed}", (index, answer) => {
+      step = index - first_count
+      if step < 0 or step == masks + 1 { return answer }
+      if step > masks { return "q" }
+
+      right = answer.to_int() else panic("the pupil's answer isn't a number")
+      if step == masks {
+        spelled = right
+        return "{(right + 1 + Int(slip) % (coins - 1)) % coins}"
+      }
+
+      match counts[step] {
+        :right => answer
+        :miscounted => "{right + 1}"
+        :shown => "?"
+      }
+    })
+
+    expect number_correction(screen)
+      == "No, the counting is done, so the slip is in the sum.\n{sum_line(spelled)}"
+    expect screen.ends_with("You got 0 of 1 round right.\n") or screen.contains("Try that again")
+  })
+}
+
+test "an unguided round names just the masks that a number has wrong" (seed: u64, slip: u8)
+    with scenarios {
+  masks = 1 + Int(seed % 6)
+  coins = 1 << masks
+  misjudged = 1 + Int(slip) % (coins - 1)
+  with_tool(() => {
+    screen = slip_in_unguided_round(masks, seed, right => right ^ misjudged)
+    blamed = number_correction(screen).lines().filter(line => line.starts_with("Mask "))
+    expect blamed.map(line => line.words().list()[1].to_int() else 0) == weights_in(misjudged)
+  })
+}
+
+// Gives one wrong number, in each place where an unguided round is played, and returns the screen.
+fn slip_in_unguided_round(masks: Int, seed: u64, wrong: fn(Int) -> Int) -> Text {
+  // A lesson starts with two presses of Enter and two guided rounds.
+  unguided_drills = 2 + 2 * (masks + 2)
+  (command, step) = each(
+    ("practice --rounds 1 --coins {1 << masks} --role read", 0),
+    ("practice --rounds 1 --coins {1 << masks} --role turn", 0),
+    ("learn --lesson {masks}", unguided_drills),
+    ("learn --lesson {masks}", unguided_drills + 2),
+  )
+
+  pupil.sit_through("{command} --seed {seed}", (index, answer) => {
+    if index < step { return answer }
+    if index > step { return "q" }
+    "{wrong(answer.to_int() else panic("the pupil's answer isn't a number"))}"
+  })
+}
+
+// Returns what was said of the one wrong number, up to the next question.
+fn number_correction(screen: Str) -> Text {
+  [_, rest] = screen.split_text("What number does the tray spell? No, ").list()
+    else panic("there wasn't just one wrong number")
+  "No, {rest.cut_text("\n\nWh").0}"
+}
+
+fn weights_in(number: Int) -> List<Int> {
+  [1, 2, 4, 8, 16, 32].filter(weight => (number & weight) != 0)
+}
+
+fn sum_line(spelled: Int) -> Text {
+  if spelled == 0 { return "No mask is odd, so the tray spells 0." }
+  if spelled.count_ones() == 1 {
+    return "Only mask {spelled} is odd, so the tray spells {spelled}."
+  }
+
+  sum = weights_in(spelled).map(weight => "{weight}").join(" + ")
+  "Add up the odd masks: the tray spells {sum} = {spelled}."
+}
+
 test "an unclear reply is asked again, and costs nothing" with scenarios {
   with_tool(() => {
     screen = pupil.sit_through("practice --rounds 1", (index, answer) => {

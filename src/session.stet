@@ -39,6 +39,18 @@ pub fn Session.play(edit self, round: Round, is_guided: Bool) -> Outcome {
     Session.ask.calls.size == round.questions(is_guided).size
   }
 
+  // A guided round has seen each count, so it only draws a mask that has just been miscounted,
+  // unless the learner asks to be shown.
+  claim before drawing.under_masks(_, masks) {
+    not is_guided
+      or (last Question.parse_reply(asked, _) returned reply and match reply {
+        :show_me => true
+        :answer(answer) =>
+          asked is :count(mask) and masks == [mask] and not round.is_right(asked, answer)
+        else => false
+      })
+  }
+
   Console.print("{scene(round)}\n\n{drawing.whole(round.tray)}")
   var outcome = Outcome.right
   for question in round.questions(is_guided) {
