@@ -12,9 +12,6 @@
   wrong name is shown the right color and animal. A number that's too large is only told the sum of
   the odd masks. Should it also be shown the count under every mask, as `?` is? That would help a
   learner who added up the heads' positions, but would show masks that they may have had right.
-- Rule 6 works out the wrong masks from the number alone. So a learner who counts every mask right,
-  and then adds 1 + 2 + 4 up to 8, is told of four wrong masks. Should a guided round, which has
-  seen the counts, blame the sum instead?
 - SPEC.md doesn't say how a tray is typed. Separators are ignored wherever they are, so
   `TTHHTHT/TTTHHTHTT` is read as two rows of eight. Should uneven rows be refused? That would catch
   a coin left out of one row and one too many in another, which now give a wrong secret.
@@ -27,11 +24,14 @@
    heads.
 4. On a smaller tray, I'm never told to turn a coin that isn't there.
 5. A right answer is never marked wrong, and a wrong one is never marked right.
-6. When I go wrong, I'm shown the masks that I got wrong, and none that I got right.
+6. When I go wrong, I'm shown the masks that I got wrong, and I'm never blamed for one that I got
+   right. An unguided round names every mask that my number has wrong, if the tray could spell it.
 7. The self-check only says that all is well if every tray that it counted passed every secret.
 
 ## Other rules
 - Each step of a round is put right before the next is asked, so one slip is only reported once.
+- In a guided round, a wrong number that the tray could spell is blamed on the sum, and no mask is
+  drawn or named as wrong. That's so even if a count was missed or shown.
 - A round counts as right only if every step was right the first time. Asking to be shown is a miss.
 - A reply that can't be understood is asked for again, and costs nothing. A number that's too large
   for the tray is a wrong answer, and so is "none" for the coin. One of 2^63 or more isn't

@@ -29,7 +29,7 @@ spec fn are_the_wrong_masks(masks: [Mask], answer: Number, right: Number) -> Boo
   }
 }
 
-pub fn correction(round: Round, question: Question, answer: Int) -> Text {
+pub fn correction(round: Round, question: Question, answer: Int, is_guided: Bool) -> Text {
   require answer >= 0
   proved require not round.is_right(question, answer)
 
@@ -37,20 +37,23 @@ pub fn correction(round: Round, question: Question, answer: Int) -> Text {
   claim before drawing.under_masks(drawn, masks) {
     drawn == round.tray and match question {
       :count(mask) => masks == [mask]
-      :number =>
-        answer < 64 and are_the_wrong_masks(masks, answer, trick.read_coin_by_coin(drawn.heads))
+      :number => not is_guided
+        and answer < 64
+        and are_the_wrong_masks(masks, answer, trick.read_coin_by_coin(drawn.heads))
       else => false
     }
   }
 
-  claim if question is :count(_) or (question is :number and answer < round.tray.coins) {
+  claim if question is :count(_)
+      or (question is :number and not is_guided and answer < round.tray.coins) {
     any drawing.under_masks(_, _) returned panels { result.contains(panels) }
   }
 
   // The masks are named too. For a coin, they're those that the partner would then misread.
   claim before listed(_, masks) {
     answer < 64 and match question {
-      :number => are_the_wrong_masks(masks, answer, trick.read_coin_by_coin(round.tray.heads))
+      :number => not is_guided
+        and are_the_wrong_masks(masks, answer, trick.read_coin_by_coin(round.tray.heads))
       :coin => are_the_wrong_masks(
         masks,
         trick.read_coin_by_coin(trick.turn(round.tray.heads, answer)),
@@ -60,13 +63,14 @@ pub fn correction(round: Round, question: Question, answer: Int) -> Text {
     }
   }
 
-  claim if question is :number | :coin and answer < round.tray.coins {
+  claim if (question is :coin or (question is :number and not is_guided))
+      and answer < round.tray.coins {
     any listed(_, _) returned names { result.contains(names) }
   }
 
   diagnosis = match question {
     :count(mask) => wrong_count(round.tray, mask, answer)
-    :number => return wrong_number(round.tray, answer)
+    :number => return wrong_number(round.tray, answer, is_guided)
     :name => return "No, that is secret {answer}. {solution(round, question)}"
     :coin => wrong_coin(round, answer)
   }
@@ -102,19 +106,23 @@ fn wrong_count(tray: Tray, mask: Mask, answer: Int) -> Text {
   "No, it's {count} and not {answer}. {effect}"
 }
 
-fn wrong_number(tray: Tray, answer: Int) -> Text {
+fn wrong_number(tray: Tray, answer: Int, is_guided: Bool) -> Text {
   require answer >= 0
-  claim if answer < tray.coins {
+  claim if not is_guided and answer < tray.coins {
     any drawing.under_masks(_, _) returned panels { result.contains(panels) }
   }
 
-  claim if answer < tray.coins {
+  claim if not is_guided and answer < tray.coins {
     any listed(_, _) returned names { result.contains(names) }
   }
 
   sum = working.sum_of_odd_masks(tray)
   if answer >= tray.coins {
     return "No, {tray.coins} coins can only spell 0 to {tray.coins - 1}.\n{sum}"
+  }
+
+  if is_guided {
+    return "No, the counting is done, so the slip is in the sum.\n{sum}"
   }
 
   masks = masks_gone_wrong(tray, answer, tray.spells())

@@ -4,7 +4,7 @@ import random
 fn turning(secret: Number) -> Round { Round(:turn, Tray(8, 0b0010_1100), secret) }
 
 test "a wrong number shows the masks that were misjudged" {
-  expect correction(turning(6), :number, 1) == """
+  expect correction(turning(6), :number, 1, is_guided: false) == """
     No, 1 goes wrong at masks 1 and 4.
 
           mask 1              mask 4
@@ -21,7 +21,7 @@ test "a wrong number shows the masks that were misjudged" {
 test "miscounting any masks gets just those masks drawn" (word: u64, miscounted: Number) {
   if miscounted == 0 { return }
   round = Round(:turn, Tray(64, word), 0)
-  text = correction(round, :number, trick.read_coin_by_coin(word) ^ miscounted)
+  text = correction(round, :number, trick.read_coin_by_coin(word) ^ miscounted, is_guided: false)
   titles = text.lines().filter(line => line.starts_with("      mask")).join(" ") + " "
   for weight in [1, 2, 4, 8, 16, 32] {
     expect titles.contains("mask {weight} ") == ((miscounted & weight) != 0)
@@ -44,7 +44,7 @@ test "each mask that went wrong is called odd or even as it really is" (word: u6
     "Mask {weight} is even, but you added its {weight}."
   })
 
-  text = correction(Round(:turn, tray, 0), :number, answer)
+  text = correction(Round(:turn, tray, 0), :number, answer, is_guided: false)
   expect text.lines().filter(line => line.starts_with("Mask ")).join("\n") == expected.join("\n")
 }
 
@@ -64,12 +64,12 @@ fn numbers_in(text: Str) -> List<Int> {
 }
 
 test "a number that the tray can't spell gets the whole sum, and blames no mask" {
-  expect correction(turning(6), :number, each(8, 12, 64))
+  expect correction(turning(6), :number, each(8, 12, 64), is_guided: each(true, false))
     == "No, 8 coins can only spell 0 to 7.\nOnly mask 4 is odd, so the tray spells 4."
 }
 
 test "a wrong coin shows what the partner would read, and the columns" {
-  expect correction(turning(6), :coin, 7) == """
+  expect correction(turning(6), :coin, 7, is_guided: each(true, false)) == """
     No, your partner would read black dog, which is secret 3.
     Your 7 goes wrong in columns 1 and 4.
 
@@ -87,40 +87,49 @@ test "a learner who's shown the coin is shown the right one" (word: u64, whisper
   round = Round(:turn, tray, whispered % tray.coins)
   coin = trick.read_coin_by_coin(tray.heads) ^ round.secret
   digits = coin.to_radix(2, tray.coins.trailing_zeros())
-  for text in [solution(round, :coin), no_coin_turned(round), correction(round, :coin, coin ^ 1)] {
+  for text in [
+    solution(round, :coin),
+    no_coin_turned(round),
+    correction(round, :coin, coin ^ 1, is_guided: each(true, false)),
+  ] {
     expect text.ends_with("turn coin {coin}.")
     expect text.replace(" ", "").contains("\ncoin{digits}={coin}\n")
   }
 }
 
 test "the usual slips are named" {
-  expect correction(turning(6), :coin, 6).contains("the secret's own number")
-  expect correction(turning(6), :coin, 4).contains("the tray's own number")
-  expect correction(turning(6), :coin, 10).contains("numbered 0 to 7.\nDid you add?")
-  expect correction(turning(3), :coin, 1).contains("Did you subtract?")
+  is_guided = each(true, false)
+  expect correction(turning(6), :coin, 6, is_guided).contains("the secret's own number")
+  expect correction(turning(6), :coin, 4, is_guided).contains("the tray's own number")
+  expect correction(turning(6), :coin, 10, is_guided).contains("numbered 0 to 7.\nDid you add?")
+  expect correction(turning(3), :coin, 1, is_guided).contains("Did you subtract?")
   expect likely_slip(6, 3, 7) == "Did you keep a column with two 1s? They cancel."
 }
 
 test "a wrong count says whether it would have mattered" {
-  expect correction(turning(6), :count(0), 3).starts_with("No, it's 2 and not 3. That would put")
-  expect correction(turning(6), :count(0), 0).starts_with("No, it's 2 and not 0. Both are even")
+  is_guided = each(true, false)
+  expect correction(turning(6), :count(0), 3, is_guided)
+    .starts_with("No, it's 2 and not 3. That would put")
+  expect correction(turning(6), :count(0), 0, is_guided)
+    .starts_with("No, it's 2 and not 0. Both are even")
 }
 
 test "a wrong name is traced to its color and animal" {
-  expect correction(Round(:read, Tray(64, 0), 34), :name, 26)
+  expect correction(Round(:read, Tray(64, 0), 34), :name, 26, is_guided: each(true, false))
     == "No, that is secret 26. Secret 34 is green cat: green is 32, and cat adds 2."
 }
 
 test "any wrong answer gets a correction that fits in 80 columns" (word: u64, answer: Size) {
   var rng = random.new(word)
   round = quiz.deal(edit rng, each(quiz.Role.all), each(2, 8, 64))
+  is_guided = each(true, false)
   for question in round.questions(true) {
     for wrong in [answer % 64, answer % 1000] {
       if round.is_right(question, wrong) { continue }
-      text = correction(round, question, wrong)
+      text = correction(round, question, wrong, is_guided)
       expect text.starts_with("No, ") and text.lines().all(line => line.char_count() <= 80)
     }
   }
 
-  _ = correction(round, :coin, Int.max_value())
+  _ = correction(round, :coin, Int.max_value(), is_guided)
 }

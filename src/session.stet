@@ -27,12 +27,14 @@ pub fn Session.deal_again(edit self, missed: Round) -> Round { quiz.deal_again(e
 
 pub fn Session.play(edit self, round: Round, is_guided: Bool) -> Outcome {
   // A round is right just if each of its questions was asked once, and answered right.
-  claim before Session.ask(_, played, question) {
-    played == round and round.questions(is_guided).get(Session.ask.calls.size) == question
+  claim before Session.ask(_, played, question, guided) {
+    played == round
+      and guided == is_guided
+      and round.questions(is_guided).get(Session.ask.calls.size) == question
   }
 
   claim if succeeds {
-    (result == :right) == every Session.ask(_, _, _) returned outcome { outcome == :right }
+    (result == :right) == every Session.ask(_, _, _, _) returned outcome { outcome == :right }
   }
 
   claim if succeeds and result == :right {
@@ -54,7 +56,7 @@ pub fn Session.play(edit self, round: Round, is_guided: Bool) -> Outcome {
   Console.print("{scene(round)}\n\n{drawing.whole(round.tray)}")
   var outcome = Outcome.right
   for question in round.questions(is_guided) {
-    match @ask(round, question) {
+    match @ask(round, question, is_guided) {
       :right => {}
       :missed => outcome = :missed
       :stopped => return :stopped
@@ -77,7 +79,7 @@ spec fn was_answered_right(round: Round, question: Question) -> Bool {
   last Question.parse_reply(_, _) returned :answer(answer) and round.is_right(question, answer)
 }
 
-fn Session.ask(edit self, round: Round, question: Question) -> Outcome {
+fn Session.ask(edit self, round: Round, question: Question, is_guided: Bool) -> Outcome {
   // Only a reply that's understood, or the learner stopping, ends a step.
   claim if succeeds { (result == :stopped) == (Session.prompt(_, _) returned none) }
   claim if succeeds and result != :stopped {
@@ -88,8 +90,9 @@ fn Session.ask(edit self, round: Round, question: Question) -> Outcome {
   claim if succeeds { (result == :right) == was_answered_right(round, question) }
   claim before Console.print(line) { (line == "Right.") == was_answered_right(round, question) }
   claim if succeeds and result == :right { Console.print("Right.") called }
-  claim before feedback.correction(corrected, asked, answer) {
+  claim before feedback.correction(corrected, asked, answer, guided) {
     corrected == round
+      and guided == is_guided
       and asked == question
       and last Question.parse_reply(_, _) returned reply
       and reply == :answer(answer)
@@ -99,7 +102,7 @@ fn Session.ask(edit self, round: Round, question: Question) -> Outcome {
     round.is_right(question, answer) or feedback.correction called
   }
 
-  claim after feedback.correction(_, _, _) returned text { Console.print(text) called }
+  claim after feedback.correction(_, _, _, _) returned text { Console.print(text) called }
 
   // What's marked is what was typed.
   claim before Question.parse_reply(asked, line) {
@@ -113,7 +116,7 @@ fn Session.ask(edit self, round: Round, question: Question) -> Outcome {
         Console.print("Right.")
         return :right
       }
-      :answer(answer) => return miss(feedback.correction(round, question, answer))
+      :answer(answer) => return miss(feedback.correction(round, question, answer, is_guided))
       :no_coin => return miss(feedback.no_coin_turned(round))
       :show_me => return miss("\n{feedback.solution(round, question)}")
       :unclear => {
