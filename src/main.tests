@@ -67,6 +67,21 @@ test "a bad tray or secret is refused" with scenarios {
   })
 }
 
+test "uneven rows are refused, with their lengths" with scenarios {
+  with_tool(() => {
+    expect_refused("read TTHTHTT/HTTTTTTTH", "the rows are uneven: 7, 9")
+    expect_refused("turn 'TTHHTHTT HHTTHTH TTTTHHHH HTHTHTHT' 5", "the rows are uneven: 8, 7, 8, 8")
+  })
+}
+
+test "spaces don't end a row if slashes do" with scenarios {
+  with_tool(() => {
+    screen = output_of("read 'TTH HTHTT/ H T T T T T T H /'")
+    expect screen == output_of("read TTHHTHTTHTTTTTTH")
+    expect screen.ends_with("Secret 3 is black dog.\n")
+  })
+}
+
 test "check reports its seed and how many trays it tried" with scenarios {
   with_tool(() => {
     lines = output_of("check --trays 50 --seed 7").lines().map(line => Text(line))
