@@ -1,4 +1,5 @@
 // These tests run the real main on a simulated machine.
+import shlex
 import server/scenarios { run_command }
 import ./pupil
 
@@ -79,6 +80,66 @@ test "spaces don't end a row if slashes do" with scenarios {
     screen = output_of("read 'TTH HTHTT/ H T T T T T T H /'")
     expect screen == output_of("read TTHHTHTTHTTTTTTH")
     expect screen.ends_with("Secret 3 is black dog.\n")
+  })
+}
+
+// Ways to type a tray, by what goes between its rows and between the coins in a row.
+table Typing     | between_rows: Str | between_coins: Str {
+  spaces         | " "               | ""
+  tabs           | "\t "             | ""
+  slashes        | "/"               | ""
+  spaced_slashes | " / / "           | " "
+  lines          | "\n"              | " "
+  blank_lines    | "\r\n\r\n"        | "\t"
+}
+
+// Returns rows of these lengths as one argument. The margin goes before and after all the letters.
+fn typed(lengths: [Int], word: u64, typing: Typing, margin: Str) -> Text {
+  var faces = word
+  rows = lengths.map(length => {
+    row = letters(length, faces)
+    faces = faces.rotate_right(length % 64)
+    row.char_list().map(letter => "{letter}").join(typing.between_coins)
+  })
+
+  shlex.join(["{margin}{rows.join(typing.between_rows)}{margin}"])
+}
+
+type RowLength = Int where 1 <= it <= 9
+
+test "however uneven rows are typed, they're refused with every length" (
+  drawn: List<RowLength>,
+  word: u64,
+  typing: Typing,
+) with scenarios {
+  // The rows are tried as they are, and with a last one that makes them up to a tray's size.
+  var lengths = copy drawn
+  if each(false, true)
+      and [4, 8, 16, 32, 64].first_where(coins => coins > drawn.sum()) is some(coins) {
+    lengths.push(coins - drawn.sum())
+  }
+
+  if lengths.min() == lengths.max() { return }
+  tray = typed(lengths, word, typing, margin: each("", " /\n"))
+  message = "the rows are uneven: {lengths.map(length => "{length}").join(", ")} ("
+  with_tool(() => {
+    expect_refused("read {tray}", message)
+    expect_refused("turn {tray} 1", message)
+  })
+}
+
+test "however even rows are typed, they're read as the letters alone" (
+  word: u64,
+  shape: u8,
+  typing: Typing,
+) with scenarios {
+  masks = 1 + Int(shape) % 6
+  length = 1 << (Int(shape) / 6 % (masks + 1))
+  coins = 1 << masks
+  tray = typed(List.filled(coins / length, length), word, typing, margin: each("", " /\n"))
+  with_tool(() => {
+    expect output_of("read {tray}") == output_of("read {letters(coins, word)}")
+    expect output_of("turn {tray} 1") == output_of("turn {letters(coins, word)} 1")
   })
 }
 
