@@ -12,9 +12,6 @@
   wrong name is shown the right color and animal. A number that's too large is only told the sum of
   the odd masks. Should it also be shown the count under every mask, as `?` is? That would help a
   learner who added up the heads' positions, but would show masks that they may have had right.
-- SPEC.md doesn't say how a tray is typed. Separators are ignored wherever they are, so
-  `TTHHTHT/TTTHHTHTT` is read as two rows of eight. Should uneven rows be refused? That would catch
-  a coin left out of one row and one too many in another, which now give a wrong secret.
 
 ## Rules that must always hold
 1. Whatever the tray and the secret, exactly one coin is turned, even if the tray already spelled
@@ -27,6 +24,8 @@
 6. When I go wrong, I'm shown the masks that I got wrong, and I'm never blamed for one that I got
    right. An unguided round names every mask that my number has wrong, if the tray could spell it.
 7. The self-check only says that all is well if every tray that it counted passed every secret.
+8. A tray with uneven rows is never read, and a tray that the program prints can always be typed
+   back in.
 
 ## Other rules
 - Each step of a round is put right before the next is asked, so one slip is only reported once.
@@ -42,5 +41,7 @@
 - The end of input stops a session as `q` does, with exit code 0. An unfinished round isn't scored.
 - The self-check passes a turn only if it changes just the coin that the tray's number xor the
   secret names, and the tray is then read as the secret.
+- In a typed tray, a line end is a line feed, a carriage return or both. Text with anything but H, T
+  and separators is told what a tray has to be, and not that its rows are uneven.
 - A tray of n coins passes the first n secrets. Every tray and every secret is equally likely, except
   that a round that's dealt again leaves out the missed tray.

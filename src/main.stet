@@ -1,5 +1,6 @@
 import cli
 import io
+import system
 import ./lessons
 import ./practice
 import ./secrets
@@ -12,8 +13,8 @@ import ./working
 type Command =
   | learn(Learn)                    // take the lessons, from 2 coins up to 64
   | practice(practice.Options)      // be dealt trays, and have your answers checked
-  | read(tray: Tray)                // show how to read a tray, such as TTHHTHTT
-  | turn(tray: Tray, secret: Text)  // show how to pass a secret, such as black-fox or 5
+  | read(tray: Text)                // show how to read a tray, such as TTHHTHTT
+  | turn(tray: Text, secret: Text)  // show how to pass a secret, such as black-fox or 5
   | secrets                         // list the secrets and their numbers
   | check(Check)                    // try random trays against every secret
 
@@ -30,6 +31,19 @@ data Check {
 Command is cli.Cli
 
 fn seed_or_random(seed: u64?) -> u64 { seed else Random.bytes(8).load_le64(0) }
+
+fn parse_tray(typed: Str) -> Tray {
+  tray.parse(typed) catch refusal {
+    fail cli.invalid("onecoin", match refusal {
+      :not_a_tray =>
+        "TRAY has to be 2, 4, 8, 16, 32 or 64 letters, each H or T, or a word such as 0x2c"
+      :uneven_rows(lengths) => {
+        listed = lengths.map(length => "{length}").join(", ")
+        "the rows are uneven: {system.unquoted_line(listed)}"
+      }
+    })
+  }
+}
 
 fn show_turning(tray: Tray, whispered: Str) {
   secret = secrets.from_name_or_number(whispered)
@@ -87,8 +101,8 @@ fn run(command: Command) -> u8 {
       var learner = Session(seed_or_random(options.seed))
       practice.run(edit learner, options)
     }
-    :read(tray) => Console.print(working.of_reading(tray))
-    :turn(tray, whispered) => show_turning(tray, whispered)
+    :read(typed) => Console.print(working.of_reading(parse_tray(typed)))
+    :turn(typed, whispered) => show_turning(parse_tray(typed), whispered)
     :secrets => Console.print(secrets.chart(64))
     :check(options) => return check(options)
   }

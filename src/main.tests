@@ -113,7 +113,7 @@ test "however uneven rows are typed, they're refused with every length" (
   typing: Typing,
 ) with scenarios {
   // The rows are tried as they are, and with a last one that makes them up to a tray's size.
-  var lengths = copy drawn
+  var lengths = drawn.map(length => Int(length))
   if each(false, true)
       and [4, 8, 16, 32, 64].first_where(coins => coins > drawn.sum()) is some(coins) {
     lengths.push(coins - drawn.sum())

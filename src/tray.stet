@@ -77,29 +77,46 @@ pub Tray is Shown {
   }
 }
 
-pub Tray is FromText {
-  misfit = "has to be 2, 4, 8, 16, 32 or 64 letters, each H or T, or a word such as 0x2c"
+pub type Refusal = not_a_tray | uneven_rows(lengths: List<Int>)
 
-  fn read(text: Str) -> Tray? {
-    if text.lower_ascii().strip_prefix("0x") is some(digits) { return parse_word(digits) }
-    parse_letters(text)
+pub fn parse(text: Str) -> Tray {
+  if text.lower_ascii().strip_prefix("0x") is some(digits) {
+    return parse_word(digits) else fail Refusal.not_a_tray
   }
+
+  parse_letters(text)
 }
 
-// Coin 0 comes first. Slashes and white space may separate the rows.
-fn parse_letters(text: Str) -> Tray? {
-  letters = text.bytes.filter(byte => byte != '/' and not byte.is_space())
-  coins = try CoinCount.of(letters.size)
+// Coin 0 comes first.
+fn parse_letters(text: Str) -> Tray {
+  rows = split_rows(text)
+  letters = rows.join("")
+  if not letters.all(letter => letter is 'H' | 'h' | 'T' | 't') { fail Refusal.not_a_tray }
+
+  // This comes before the total, since the lengths show which row is short.
+  lengths = rows.map(row => row.size)
+  if lengths.min() != lengths.max() { fail Refusal.uneven_rows(lengths) }
+
+  coins = CoinCount.of(letters.size) else fail Refusal.not_a_tray
   var heads: Heads = 0
   for coin, letter in letters {
-    match letter {
-      'H' | 'h' => heads = trick.turn(heads, coin)
-      'T' | 't' => {}
-      else => return none
-    }
+    if letter is 'H' | 'h' { heads = trick.turn(heads, coin) }
   }
 
   Tray(coins, heads)
+}
+
+const separators = ascii_set_where(byte => byte == '/' or byte.is_space())
+const row_ends = ascii_set("/\n\r")
+
+// Rows end at slashes and line ends if there's one between the letters, and otherwise at white
+// space. Returns the rows that aren't empty, without their white space.
+fn split_rows(text: Str) -> List<List<u8>> {
+  inner = text.trim_chars(separators)
+  ends = if inner.find_in(row_ends) is none { separators } else { row_ends }
+  inner.split_in(ends)
+    .map(row => row.bytes.filter(byte => not byte.is_space()))
+    .filter(row => not row.is_empty())
 }
 
 // A word in hexadecimal is always a full tray.

@@ -8,6 +8,13 @@ for secret in $(seq 0 63); do
   "$PROGRAM" read "$left" | grep -q "^Secret $secret is"
 done
 
+# About the longest argument that can be passed still gets every row's length.
+code=0
+"$PROGRAM" read "$(yes H | head -n 60000 | tr '\n' /)TT" > out 2> err || code=$?
+[ "$code" -eq 2 ]
+[ ! -s out ]
+echo "onecoin: the rows are uneven: $(yes '1, ' | head -n 60000 | tr -d '\n')2 (see --help)" | cmp - err
+
 # The self-check at its usual size, in the machine code that ships.
 "$PROGRAM" check > out
 grep -F 'Tried 10,000,000 trays' out
