@@ -250,6 +250,62 @@ test "a guided round doesn't blame a count again once it has been put right" wit
   })
 }
 
+test "a number that's too large is shown every mask in an unguided round" with scenarios {
+  with_tool(() => {
+    arguments = "practice --role read --coins 8 --rounds 1 --seed 1"
+    expect output_of(arguments, "8\nblack eel\n").ends_with("""
+      What number does the tray spell? No, 8 coins can only spell 0 to 7.
+
+            mask 1              mask 2              mask 4
+            0 1 2 3 4 5 6 7     0 1 2 3 4 5 6 7     0 1 2 3 4 5 6 7
+         0  · ○ · ○ · ○ · ○     · · ● ○ · · ● ○     · · · · ○ ○ ● ○
+            0 heads: even       2 heads: even       1 head: odd
+
+      Only mask 4 is odd, so the tray spells 4.
+
+      What is the secret called? Right.
+
+      You got 0 of 1 round right.
+
+      """)
+  })
+}
+
+test "a number that's too large is just told the sum in a guided round" with scenarios {
+  with_tool(() => {
+    arguments = "practice --role read --coins 8 --rounds 1 --seed 1 --guided"
+    expect output_of(arguments, "0\n2\n1\n8\nblack eel\n").ends_with("""
+      How many heads are under mask 4? Right.
+
+      What number does the tray spell? No, 8 coins can only spell 0 to 7.
+      Only mask 4 is odd, so the tray spells 4.
+
+      What is the secret called? Right.
+
+      You got 0 of 1 round right.
+
+      """)
+  })
+}
+
+test "the largest number that the tray could spell still has its masks blamed" with scenarios {
+  with_tool(() => {
+    arguments = "practice --role read --coins 8 --rounds 1 --seed 1"
+    expect number_correction(output_of(arguments, "7\nblack eel\n")) == """
+      No, 7 goes wrong at masks 1 and 2.
+
+            mask 1              mask 2
+            0 1 2 3 4 5 6 7     0 1 2 3 4 5 6 7
+         0  · ○ · ○ · ○ · ○     · · ● ○ · · ● ○
+            0 heads: even       2 heads: even
+
+      Mask 1 is even, but you added its 1.
+      Mask 2 is even, but you added its 2.
+      Only mask 4 is odd, so the tray spells 4.
+      """
+  })
+}
+
 type Counting = right | miscounted | shown
 
 test "however the counts went, a guided round blames a wrong number on just the sum" (
