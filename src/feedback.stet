@@ -33,25 +33,33 @@ pub fn correction(round: Round, question: Question, answer: Int, is_guided: Bool
   require answer >= 0
   proved require not round.is_right(question, answer)
 
-  // Only the learner's own tray is drawn, under just the masks that went wrong.
+  // A wrong answer is shown the working that ? shows. The exceptions are a number whose masks have
+  // just been counted, and one that can be traced to the masks that it has wrong.
+  claim if question is not :number or (not is_guided and answer >= round.tray.coins) {
+    any solution(worked, step) returned shown {
+      worked == round and step == question and result.ends_with(shown)
+    }
+  }
+
+  // Only the learner's own tray is drawn, under just the masks that went wrong. A number that's too
+  // large has no wrong masks, so it's shown them all.
   claim before drawing.under_masks(drawn, masks) {
     drawn == round.tray and match question {
       :count(mask) => masks == [mask]
-      :number => not is_guided
-        and answer < 64
-        and are_the_wrong_masks(masks, answer, trick.read_coin_by_coin(drawn.heads))
+      :number if is_guided => false
+      :number if answer >= drawn.coins => masks == drawn.masks()
+      :number => are_the_wrong_masks(masks, answer, trick.read_coin_by_coin(drawn.heads))
       else => false
     }
   }
 
-  claim if question is :count(_)
-      or (question is :number and not is_guided and answer < round.tray.coins) {
+  claim if question is :count(_) or (question is :number and not is_guided) {
     any drawing.under_masks(_, _) returned panels { result.contains(panels) }
   }
 
   // The masks are named too. For a coin, they're those that the partner would then misread.
   claim before listed(_, masks) {
-    answer < 64 and match question {
+    answer < round.tray.coins and match question {
       :number => not is_guided
         and are_the_wrong_masks(masks, answer, trick.read_coin_by_coin(round.tray.heads))
       :coin => are_the_wrong_masks(

@@ -355,28 +355,48 @@ test "an unguided round names just the masks that a number has wrong" (seed: u64
   masks = 1 + Int(seed % 6)
   coins = 1 << masks
   misjudged = 1 + Int(slip) % (coins - 1)
+  (command, step) = unguided_number_step(masks)
   with_tool(() => {
-    screen = slip_in_unguided_round(masks, seed, right => right ^ misjudged)
+    screen = sit_up_to("{command} --seed {seed}", step, right => "{right ^ misjudged}")
     blamed = number_correction(screen).lines().filter(line => line.starts_with("Mask "))
     expect blamed.map(line => line.words().list()[1].to_int() else 0) == weights_in(misjudged)
   })
 }
 
-// Gives one wrong number, in each place where an unguided round is played, and returns the screen.
-fn slip_in_unguided_round(masks: Int, seed: u64, wrong: fn(Int) -> Int) -> Text {
+test "an unguided round shows any number that's too large just what ? shows" (
+  seed: u64,
+  excess: Size,
+) with scenarios {
+  masks = 1 + Int(seed % 6)
+  coins = 1 << masks
+  (command, step) = unguided_number_step(masks)
+  with_tool(() => {
+    asked = sit_up_to("{command} --seed {seed}", step, _ => "?")
+    working = asked.cut_text("spell? \n").1 else panic("no working was shown")
+    screen = sit_up_to("{command} --seed {seed}", step, _ => "{coins + excess}")
+    expect number_correction(screen)
+      == "No, {coins} coins can only spell 0 to {coins - 1}.\n\n{working.cut_text("\n\nWh").0}"
+  })
+}
+
+// Gives each command that plays an unguided round, with the index of the reply that's its number.
+fn unguided_number_step(masks: Int) -> (Text, Int) {
   // A lesson starts with two presses of Enter and two guided rounds.
   unguided_drills = 2 + 2 * (masks + 2)
-  (command, step) = each(
+  each(
     ("practice --rounds 1 --coins {1 << masks} --role read", 0),
     ("practice --rounds 1 --coins {1 << masks} --role turn", 0),
     ("learn --lesson {masks}", unguided_drills),
     ("learn --lesson {masks}", unguided_drills + 2),
   )
+}
 
-  pupil.sit_through("{command} --seed {seed}", (index, answer) => {
+// Answers right up to a step, types what `reply` makes of that step's number, and then stops.
+fn sit_up_to(arguments: Str, step: Int, reply: fn(Int) -> Text) -> Text {
+  pupil.sit_through(arguments, (index, answer) => {
     if index < step { return answer }
     if index > step { return "q" }
-    "{wrong(answer.to_int() else panic("the pupil's answer isn't a number"))}"
+    reply(answer.to_int() else panic("the pupil's answer isn't a number"))
   })
 }
 
