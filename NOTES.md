@@ -7,11 +7,6 @@
 - SPEC.md says that the tray is one word. That's taken to bind the self-check too, so it turns and
   reads whole words, by the trainer's own steps. Giving each coin a vector of its own across many
   trays should be faster still, but would no longer check the method that's taught.
-- Rule 6 doesn't say which masks are wrong in an answer that no masks could give, so such an answer
-  blames none. A coin that's too large for the tray, or "none", is shown the right working, and a
-  wrong name is shown the right color and animal. A number that's too large is only told the sum of
-  the odd masks. Should it also be shown the count under every mask, as `?` is? That would help a
-  learner who added up the heads' positions, but would show masks that they may have had right.
 
 ## Rules that must always hold
 1. Whatever the tray and the secret, exactly one coin is turned, even if the tray already spelled
@@ -23,6 +18,7 @@
 5. A right answer is never marked wrong, and a wrong one is never marked right.
 6. When I go wrong, I'm shown the masks that I got wrong, and I'm never blamed for one that I got
    right. An unguided round names every mask that my number has wrong, if the tray could spell it.
+   Showing the whole working isn't blame.
 7. The self-check only says that all is well if every tray that it counted passed every secret.
 8. A tray with uneven rows is never read, and a tray that the program prints can always be typed
    back in.
@@ -31,6 +27,9 @@
 - Each step of a round is put right before the next is asked, so one slip is only reported once.
 - In a guided round, a wrong number that the tray could spell is blamed on the sum, and no mask is
   drawn or named as wrong. That's so even if a count was missed or shown.
+- A number that's too large for the tray blames no mask. An unguided round follows it with the
+  working that `?` shows, and a guided one with just the sum.
+- A coin that's too large, "none" and a wrong name blame no mask, and get the right working.
 - A round counts as right only if every step was right the first time. Asking to be shown is a miss.
 - A reply that can't be understood is asked for again, and costs nothing. A number that's too large
   for the tray is a wrong answer, and so is "none" for the coin. One of 2^63 or more isn't

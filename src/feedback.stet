@@ -78,7 +78,9 @@ pub fn correction(round: Round, question: Question, answer: Int, is_guided: Bool
 
   diagnosis = match question {
     :count(mask) => wrong_count(round.tray, mask, answer)
-    :number => return wrong_number(round.tray, answer, is_guided)
+    :number if is_guided => return wrong_sum(round.tray, answer)
+    :number if answer < round.tray.coins => return wrong_number(round.tray, answer)
+    :number => too_large(round.tray)
     :name => return "No, that is secret {answer}. {solution(round, question)}"
     :coin => wrong_coin(round, answer)
   }
@@ -114,24 +116,25 @@ fn wrong_count(tray: Tray, mask: Mask, answer: Int) -> Text {
   "No, it's {count} and not {answer}. {effect}"
 }
 
-fn wrong_number(tray: Tray, answer: Int, is_guided: Bool) -> Text {
-  require answer >= 0
-  claim if not is_guided and answer < tray.coins {
-    any drawing.under_masks(_, _) returned panels { result.contains(panels) }
+fn too_large(tray: Tray) -> Text {
+  "No, {tray.coins} coins can only spell 0 to {tray.coins - 1}."
+}
+
+// In a guided round, every count has been put right by now, so no mask is to blame.
+fn wrong_sum(tray: Tray, answer: Int) -> Text {
+  heading = if answer >= tray.coins {
+    too_large(tray)
+  } else {
+    "No, the counting is done, so the slip is in the sum."
   }
 
-  claim if not is_guided and answer < tray.coins {
-    any listed(_, _) returned names { result.contains(names) }
-  }
+  "{heading}\n{working.sum_of_odd_masks(tray)}"
+}
 
-  sum = working.sum_of_odd_masks(tray)
-  if answer >= tray.coins {
-    return "No, {tray.coins} coins can only spell 0 to {tray.coins - 1}.\n{sum}"
-  }
-
-  if is_guided {
-    return "No, the counting is done, so the slip is in the sum.\n{sum}"
-  }
+fn wrong_number(tray: Tray, answer: Number) -> Text {
+  require answer < tray.coins
+  claim any drawing.under_masks(_, _) returned panels { result.contains(panels) }
+  claim any listed(_, _) returned names { result.contains(names) }
 
   masks = masks_gone_wrong(tray, answer, tray.spells())
   slips = masks.map(mask => {
@@ -145,6 +148,7 @@ fn wrong_number(tray: Tray, answer: Int, is_guided: Bool) -> Text {
 
   heading = "No, {answer} goes wrong at {listed("mask", masks)}."
   panels = drawing.under_masks(tray, masks)
+  sum = working.sum_of_odd_masks(tray)
   text = "{heading}\n\n{panels}\n\n{slips.join("\n")}\n{sum}"
   prove appears_at(text, panels, heading.size + 2)
   text

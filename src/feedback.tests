@@ -63,9 +63,12 @@ fn numbers_in(text: Str) -> List<Int> {
   text.replace(",", "").words().filter_map(word => word.to_int())
 }
 
-test "a number that the tray can't spell gets the whole sum, and blames no mask" {
-  expect correction(turning(6), :number, each(8, 12, 64), is_guided: each(true, false))
+test "a number that the tray can't spell gets the sum or the whole working, and blames no mask" {
+  answer = each(8, 12, 64, Int.max_value())
+  expect correction(turning(6), :number, answer, is_guided: true)
     == "No, 8 coins can only spell 0 to 7.\nOnly mask 4 is odd, so the tray spells 4."
+  expect correction(turning(6), :number, answer, is_guided: false)
+    == "No, 8 coins can only spell 0 to 7.\n\n{solution(turning(6), :number)}"
 }
 
 test "a wrong coin shows what the partner would read, and the columns" {
