@@ -1,12 +1,7 @@
 # Notes
 
 ## Open questions
-- SPEC.md doesn't say how the trainer sees a learner's working. It asks for the working one step at
-  a time, so that it can name the step that went wrong.
-- SPEC.md doesn't say whether progress is kept between runs. It isn't, and the program uses no files.
-- SPEC.md says that the tray is one word. That's taken to bind the self-check too, so it turns and
-  reads whole words, by the trainer's own steps. Giving each coin a vector of its own across many
-  trays should be faster still, but would no longer check the method that's taught.
+None.
 
 ## Rules that must always hold
 1. Whatever the tray and the secret, exactly one coin is turned, even if the tray already spelled
@@ -24,7 +19,8 @@
    back in.
 
 ## Other rules
-- Each step of a round is put right before the next is asked, so one slip is only reported once.
+- Lessons and practice ask for the working one step at a time. Each step is put right before the
+  next is asked, so one slip is only reported once.
 - In a guided round, a wrong number that the tray could spell is blamed on the sum, and no mask is
   drawn or named as wrong. That's so even if a count was missed or shown.
 - A number that's too large for the tray blames no mask. An unguided round follows it with the
@@ -38,6 +34,8 @@
 - A lesson is passed by four right rounds: reading and turning with the masks counted one by one,
   and then both without. A missed round is dealt again, and never on the tray that was missed.
 - The end of input stops a session as `q` does, with exit code 0. An unfinished round isn't scored.
+- Progress isn't kept between runs, and the program uses no files.
+- The tray is one word in the self-check too, since it has to try the method that's taught.
 - The self-check passes a turn only if it changes just the coin that the tray's number xor the
   secret names, and the tray is then read as the secret.
 - In a typed tray, a line end is a line feed, a carriage return or both. Text with anything but H, T
