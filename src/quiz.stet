@@ -24,6 +24,10 @@ pub fn Round.new(role: Role, laid_out: Tray, secret: Number) -> Round {
   Round { role, tray, secret }
 }
 
+// The round of a reader who walks in on this tray. Its secret is whatever the tray spells, which
+// isn't the whispered one if the wrong coin was turned.
+pub fn reading_of(left: Tray) -> Round { Round { role: :read, tray: left, secret: left.spells() } }
+
 pub fn deal(edit rng: random.Rng, role: Role, coins: CoinCount) -> Round {
   laid_out = Tray(coins, rng.next())
   Round(role, laid_out, rng.below(coins))
@@ -61,12 +65,15 @@ pub fn Round.questions(self, is_guided: Bool) -> List<Question> {
   }
 
   questions.push(:number)
-  questions.push(match @role {
+  questions.push(@last_step())
+  questions
+}
+
+pub fn Round.last_step(self) -> Question {
+  match @role {
     :read => :name
     :turn => :coin
-  })
-
-  questions
+  }
 }
 
 pub fn Round.is_right(self, question: Question, answer: Int) -> Bool {

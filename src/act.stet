@@ -1,0 +1,49 @@
+// One performance of the act: what each conjuror saw and answered, and who slipped.
+import ./quiz { Round }
+import ./secrets
+import ./trick { Number }
+
+// The conjurors are numbered in the order that they were named.
+pub type Conjuror = Int where 0 <= it < 2
+pub type Names = [Text; 2]
+
+// One conjuror's half of the act. The round has the tray that they saw, and the answer is the
+// turner's coin or the secret that the reader named.
+pub data Part { conjuror: Conjuror, round: Round, answer: Number, took: Duration }
+
+pub fn Part.is_right(self) -> Bool { @round.is_right(@round.last_step(), @answer) }
+
+pub data Performance { turn: Part, reading: Part }
+
+pub type Verdict = passed | turner_slipped | reader_slipped | both_slipped | slips_cancelled
+
+pub fn Performance.verdict(self) -> Verdict {
+  match (@turn.is_right(), @reading.is_right()) {
+    (true, true) => :passed
+    (false, true) => :turner_slipped
+    (true, false) => :reader_slipped
+    (false, false) if @reading.answer == @turn.round.secret => :slips_cancelled
+    (false, false) => :both_slipped
+  }
+}
+
+pub fn Performance.report(self, names: Names) -> Text {
+  turner = names[@turn.conjuror]
+  reader = names[@reading.conjuror]
+  turned = "{turner} turned coin {@turn.answer} in {@turn.took.seconds()} s"
+  said = "{reader} said \"{secrets.name(@reading.answer)}\" in {@reading.took.seconds()} s"
+  verdict = match @verdict() {
+    :passed => "The secret was passed."
+    :turner_slipped => "The secret was lost: {turner} slipped, and {reader} read the tray right."
+    :reader_slipped => "The secret was lost: {turner} turned the right coin, and {reader} slipped."
+    :both_slipped => "The secret was lost: {turner} and {reader} both slipped."
+    :slips_cancelled =>
+      "{turner} and {reader} both slipped. The slips cancelled, so it doesn't count as passed."
+  }
+
+  """
+    The audience whispered "{secrets.name(@turn.round.secret)}".
+    {turned}, and {said}.
+    {verdict}
+    """
+}
