@@ -1,8 +1,10 @@
 import cli
 import io
 import system
+import ./act
 import ./lessons
 import ./practice
+import ./rehearsal
 import ./secrets
 import ./self_check
 import ./session { Session }
@@ -11,12 +13,13 @@ import ./working
 
 // Teaches two conjurors to pass a secret by turning over one coin.
 type Command =
-  | learn(Learn)                    // take the lessons, from 2 coins up to 64
-  | practice(practice.Options)      // be dealt trays, and have your answers checked
-  | read(tray: Text)                // show how to read a tray, such as TTHHTHTT
+  | learn(Learn)  // take the lessons, from 2 coins up to 64
+  | practice(practice.Options)  // be dealt trays, and have your answers checked
+  | rehearse(name: Text, name_: Text, rehearsal.Options)  // do the act together, as on stage
+  | read(tray: Text)  // show how to read a tray, such as TTHHTHTT
   | turn(tray: Text, secret: Text)  // show how to pass a secret, such as black-fox or 5
-  | secrets                         // list the secrets and their numbers
-  | check(Check)                    // try random trays against every secret
+  | secrets  // list the secrets and their numbers
+  | check(Check)  // try random trays against every secret
 
 data Learn {
   lesson: lessons.Lesson = 1,  // the lesson to start from
@@ -43,6 +46,14 @@ fn parse_tray(typed: Str) -> Tray {
       }
     })
   }
+}
+
+fn parse_names(first: Str, second: Str) -> act.Names {
+  if first.is_blank() or second.is_blank() or first == second {
+    fail cli.invalid("onecoin", "the two names have to differ, and can't be blank")
+  }
+
+  [first, second]
 }
 
 fn show_turning(tray: Tray, whispered: Str) {
@@ -100,6 +111,10 @@ fn run(command: Command) -> u8 {
     :practice(options) => {
       var learner = Session(seed_or_random(options.seed))
       practice.run(edit learner, options)
+    }
+    :rehearse(first, second, options) => {
+      var terminal = Session(seed_or_random(options.seed))
+      rehearsal.run(edit terminal, parse_names(first, second), options)
     }
     :read(typed) => Console.print(working.of_reading(parse_tray(typed)))
     :turn(typed, whispered) => show_turning(parse_tray(typed), whispered)

@@ -1,6 +1,6 @@
 // These tests run the real main on a simulated machine.
 import shlex
-import server/scenarios { run_command }
+import server/scenarios { run_command, start_command }
 import ./pupil
 
 fn with_tool(scene: fn()) { scenarios.run(main, autostart: false, scene) }
@@ -558,5 +558,94 @@ test "a learner who stops is told how to carry on" with scenarios {
     screen = output_of("learn --lesson 3", each("", "q\n", "\nq\n", "\n\n?\nq\n"))
     expect screen.ends_with("run: onecoin learn --lesson 3\n") and not screen.contains("passed")
     expect_refused("learn --lesson 7", "--lesson")
+  })
+}
+
+const wipe = "\u{1b}[H\u{1b}[2J\u{1b}[3J"
+
+test "the help shows rehearse" with scenarios {
+  with_tool(() => {
+    expect output_of("--help").contains("\n  rehearse NAME NAME ")
+  })
+}
+
+test "rehearse refuses blank or equal names, and the options that practice does" with scenarios {
+  with_tool(() => {
+    for names in ["Ann Ann", "'' Bob", "Ann ' \t'", "Ann '\u{a0}'"] {
+      expect_refused("rehearse {names}", "names")
+    }
+
+    expect_refused("rehearse Ann", "NAME NAME")
+    expect_refused("rehearse Ann Bob --coins 6", "2, 4, 8, 16, 32 or 64")
+    expect_refused("rehearse Ann Bob --rounds 0", "--rounds")
+  })
+}
+
+// Returns the name that's whispered and the tray that's laid out, for each round on the screen.
+fn deals_shown(screen: Str) -> List<Text> {
+  screen.split_text("whispers \"")
+    .list()[1..]
+    .map(round => { "{round.cut('"').0}\n{round.split_text("\n\n").list()[1]}" })
+}
+
+test "a seed deals a rehearsal what it deals a turner's practice" (seed: u64, coin: u8)
+    with scenarios {
+  coins = 2 << Int(seed % 6)
+  options = "--coins {coins} --rounds 3 --seed {seed}"
+  with_tool(() => {
+    practiced = deals_shown(output_of("practice --role turn {options}", "?\n".repeat(6)))
+
+    // Spare lines are asked for again, so these answers fit however a round goes.
+    answers = "\n\n{Int(coin) % coins}\n\nblack bear\n?\n?\n".repeat(3)
+    expect practiced.size == 3
+    expect deals_shown(output_of("rehearse Ann Bob {options}", answers)) == practiced
+  })
+}
+
+test "after the wipe, the reader sees just the tray that was left" with scenarios {
+  with_tool(() => {
+    // Coin 4 would be right.
+    (coin, faces) = each((4, "● ● ● ○ ○ ○ ● ○"), (0, "○ ● ● ○ ● ○ ● ○"), (7, "● ● ● ○ ● ○ ● ●"))
+    process = start_command("rehearse Ann Bob --coins 8 --seed 2")
+    process.type_text("\n{coin}\n")
+    expect process.wait_for_exit(1s) is none
+    expect process.stdout().ends_with("turn? {wipe}\nBob, press Enter to walk in. ")
+
+    process.type_text("\n")
+    expect process.wait_for_exit(1s) is none
+    expect process.stdout().cut_text(wipe).1 == """
+
+      Bob, press Enter to walk in. Your partner has turned a coin. You walk in and see:
+
+            0 1 2 3 4 5 6 7
+         0  {faces}
+
+      What is the secret called?{" "}
+      """
+
+    process.close_input()
+    expect process.wait_for_exit(1s) == 0
+  })
+}
+
+test "each conjuror is timed from their tray being shown to their answer" with scenarios {
+  with_tool(() => {
+    process = start_command("rehearse Ann Bob --coins 8 --rounds 1 --seed 2")
+    replies = [
+      (100s, ""),
+      (2s, "none"),
+      (1900ms, "4"),
+      (200s, ""),
+      (1h, "5"),
+      (7100ms, "black fox"),
+    ]
+    for (thinking, line) in replies {
+      expect process.wait_for_exit(thinking) is none
+      process.type_text("{line}\n")
+    }
+
+    expect process.wait_for_exit(1s) == 0
+    expect process.stdout()
+      .contains("\nAnn turned coin 4 in 3 s, and Bob said \"black fox\" in 3607 s.\n")
   })
 }

@@ -4,7 +4,7 @@ import ./quiz { Role }
 import ./session { Session }
 import ./tray { CoinCount }
 
-type RoundCount = Int where it >= 1
+pub type RoundCount = Int where it >= 1
 
 pub data Options {
   role: Role?,             // practice just one role, and not both in turn

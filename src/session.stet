@@ -7,10 +7,9 @@ import ./quiz { Question, Role, Round }
 import ./secrets
 import ./tray { CoinCount }
 
-pub const instructions = """
-  {drawing.head} is heads and {drawing.tail} is tails. A coin's number is its row's plus its column's.
-  Type ? to be shown a step, or q to stop.
-  """
+pub const legend = "{drawing.head} is heads and {drawing.tail} is tails. A coin's number is its row's plus its column's."
+pub const instructions = "{legend}\nType ? to be shown a step, or q to stop."
+pub const reader_scene = "Your partner has turned a coin. You walk in and see:"
 
 pub type Session { input: io.Reader, rng: random.Rng }
 
@@ -68,7 +67,7 @@ pub fn Session.play(edit self, round: Round, is_guided: Bool) -> Outcome {
 
 fn scene(round: Round) -> Text {
   match round.role {
-    :read => "Your partner has turned a coin. You walk in and see:"
+    :read => reader_scene
     :turn =>
       "The audience whispers \"{secrets.name(round.secret)}\" ({round.secret}), and lays out:"
   }
@@ -131,7 +130,7 @@ fn Session.ask(edit self, round: Round, question: Question, is_guided: Bool) -> 
 pub fn Session.carries_on(edit self, invitation: Str) -> Bool { @prompt(invitation) is not none }
 
 // Returns none if the learner typed q, or the input has ended.
-fn Session.prompt(edit self, text: Str) -> Text? {
+pub fn Session.prompt(edit self, text: Str) -> Text? {
   Stdout.write("\n{text} ")
   bytes = @input.read_line() else {
     Console.print("")

@@ -1,0 +1,85 @@
+// Two conjurors run the act at one terminal, as on stage.
+import cli
+import ./act { Conjuror, Names, Part, Performance }
+import ./drawing
+import ./practice { RoundCount }
+import ./quiz { Question, Round }
+import ./secrets
+import ./session { Session }
+import ./tray { CoinCount }
+import ./trick { Number }
+
+pub data Options {
+  coins: CoinCount = 64,   // the size of the tray: 2, 4, 8, 16, 32 or 64
+  rounds: RoundCount = 6,  // how many trays to deal
+  seed: u64?,              // deal the same trays again
+}
+
+pub Options is cli.Cli
+
+// Moves the cursor to the top, clears the screen, and clears the scrollback.
+const wipe = "\u{1b}[H\u{1b}[2J\u{1b}[3J"
+
+pub fn run(edit terminal: Session, names: Names, options: Options) {
+  Console.print("{session.legend}\nNothing is marked until you have both answered. Type q to stop.")
+  for index in 0..options.rounds {
+    turner = index % 2
+    roles = "{names[turner]} turns, and {names[1 - turner]} reads"
+    Console.print("\nRound {index + 1} of {options.rounds}: {roles}.")
+    dealt = terminal.deal(:turn, options.coins)
+    performance = perform(edit terminal, names, turner, dealt) else break
+    Console.print("\n{performance.report(names)}")
+  }
+}
+
+// Runs the act up to the reader's answer. Returns none if either conjuror stopped.
+fn perform(edit terminal: Session, names: Names, turner: Conjuror, dealt: Round) -> Performance? {
+  reader = 1 - turner
+  if not terminal.carries_on("{names[turner]}, press Enter when {names[reader]} has looked away.") {
+    return none
+  }
+
+  turn = try take_part(edit terminal, turner, dealt)
+  Stdout.write(wipe)
+  if not terminal.carries_on("{names[reader]}, press Enter to walk in.") { return none }
+
+  left = dealt.tray.turned(turn.answer)
+  reading = try take_part(edit terminal, reader, quiz.reading_of(left))
+  Performance { turn, reading }
+}
+
+// Shows a conjuror their tray, and takes their answer with no comment. Returns none if they
+// stopped.
+fn take_part(edit terminal: Session, conjuror: Conjuror, round: Round) -> Part? {
+  Console.print("{scene(round)}\n\n{drawing.whole(round.tray)}")
+  shown = Clock.monotonic()
+  loop {
+    line = try terminal.prompt(round.last_step().prompt())
+    if parse_answer(round, line) is some(answer) {
+      return Part { conjuror, round, answer, took: Clock.monotonic() - shown }
+    }
+
+    Console.print("Type {wanted(round)}, or q to stop.")
+  }
+}
+
+// Unlike in practice, the turner isn't given the secret's number.
+fn scene(round: Round) -> Text {
+  match round.role {
+    :turn => "The audience whispers \"{secrets.name(round.secret)}\", and lays out:"
+    :read => session.reader_scene
+  }
+}
+
+// Only a coin that's on the tray can be turned, but any secret can be named.
+fn parse_answer(round: Round, line: Str) -> Number? {
+  :answer(answer) = round.last_step().parse_reply(line) else return none
+  if round.role == :turn and answer >= round.tray.coins { none } else { Number.of(answer) }
+}
+
+fn wanted(round: Round) -> Text {
+  match round.role {
+    :turn => "a coin from 0 to {round.tray.coins - 1}"
+    :read => "a color and an animal"
+  }
+}
