@@ -649,3 +649,120 @@ test "each conjuror is timed from their tray being shown to their answer" with s
       .contains("\nAnn turned coin 4 in 3 s, and Bob said \"black fox\" in 3607 s.\n")
   })
 }
+
+const rehearsal_opening = """
+  ● is heads and ○ is tails. A coin's number is its row's plus its column's.
+  Nothing is marked until you have both answered. Type q to stop.
+  """
+
+test "a rehearsal with no slips passes each secret, and swaps the roles" with scenarios {
+  with_tool(() => {
+    replies = "\n56\n\nblue ant\n\n9\n\nGreen-Cat\n"
+    expect output_of("rehearse Ann Bob --rounds 2 --seed 3", replies) == """
+      {rehearsal_opening}
+
+      Round 1 of 2: Ann turns, and Bob reads.
+
+      Ann, press Enter when Bob has looked away. The audience whispers "blue ant", and lays out:
+
+            0 1 2 3 4 5 6 7
+         0  ○ ○ ○ ○ ○ ○ ● ●
+         8  ○ ○ ● ● ○ ○ ○ ●
+        16  ○ ● ● ○ ○ ● ● ○
+        24  ● ○ ● ○ ○ ● ● ●
+        32  ○ ● ○ ● ● ○ ● ●
+        40  ● ● ○ ● ○ ● ○ ●
+        48  ● ○ ● ● ○ ○ ● ●
+        56  ○ ○ ○ ○ ● ● ○ ●
+
+      Which coin do you turn? {wipe}
+      Bob, press Enter to walk in. Your partner has turned a coin. You walk in and see:
+
+            0 1 2 3 4 5 6 7
+         0  ○ ○ ○ ○ ○ ○ ● ●
+         8  ○ ○ ● ● ○ ○ ○ ●
+        16  ○ ● ● ○ ○ ● ● ○
+        24  ● ○ ● ○ ○ ● ● ●
+        32  ○ ● ○ ● ● ○ ● ●
+        40  ● ● ○ ● ○ ● ○ ●
+        48  ● ○ ● ● ○ ○ ● ●
+        56  ● ○ ○ ○ ● ● ○ ●
+
+      What is the secret called?{" "}
+      The audience whispered "blue ant".
+      Ann turned coin 56 in 0 s, and Bob said "blue ant" in 0 s.
+      The secret was passed.
+
+      Round 2 of 2: Bob turns, and Ann reads.
+
+      Bob, press Enter when Ann has looked away. The audience whispers "green cat", and lays out:
+
+            0 1 2 3 4 5 6 7
+         0  ● ○ ○ ○ ● ○ ● ○
+         8  ● ○ ● ● ● ● ● ●
+        16  ● ○ ○ ● ○ ● ○ ○
+        24  ○ ● ○ ○ ● ● ○ ○
+        32  ● ● ○ ● ● ● ● ●
+        40  ○ ● ○ ● ○ ○ ○ ○
+        48  ○ ○ ○ ○ ○ ● ● ●
+        56  ● ● ● ○ ● ● ○ ○
+
+      Which coin do you turn? {wipe}
+      Ann, press Enter to walk in. Your partner has turned a coin. You walk in and see:
+
+            0 1 2 3 4 5 6 7
+         0  ● ○ ○ ○ ● ○ ● ○
+         8  ● ● ● ● ● ● ● ●
+        16  ● ○ ○ ● ○ ● ○ ○
+        24  ○ ● ○ ○ ● ● ○ ○
+        32  ● ● ○ ● ● ● ● ●
+        40  ○ ● ○ ● ○ ○ ○ ○
+        48  ○ ○ ○ ○ ○ ● ● ●
+        56  ● ● ● ○ ● ● ○ ○
+
+      What is the secret called?{" "}
+      The audience whispered "green cat".
+      Bob turned coin 9 in 0 s, and Ann said "green cat" in 0 s.
+      The secret was passed.
+
+      You passed 2 of 2 secrets.
+      Ann: 1 of 1 turned right, 1 of 1 read right.
+      Bob: 1 of 1 turned right, 1 of 1 read right.
+
+      """
+  })
+}
+
+test "stopping before the reader has answered scores nothing, and gives nothing away"
+    with scenarios {
+  with_tool(() => {
+    replies = each("", "\n", "\n4\n", "\n5\n", "\n4\n\n", "\n5\n\n") + each("", "q\nblack fox\n")
+    screen = output_of("rehearse Ann Bob --coins 8 --seed 2", replies)
+    expect not screen.contains("whispered") and screen.ends_with("""
+
+      You passed 0 of 0 secrets.
+      Ann: 0 of 0 turned right, 0 of 0 read right.
+      Bob: 0 of 0 turned right, 0 of 0 read right.
+
+      """)
+  })
+}
+
+test "each conjuror is scored on the tray that they saw" with scenarios {
+  with_tool(() => {
+    // Coin 4 passes black fox, and coin 5 leaves a tray that spells black eel.
+    (coin, name, turned, read) = each(
+      (4, "black fox", 1, 1),
+      (4, "black eel", 1, 0),
+      (5, "black eel", 0, 1),
+      (5, "black fox", 0, 0),
+    )
+
+    expect output_of("rehearse Ann Bob --coins 8 --seed 2", "\n{coin}\n\n{name}\n").ends_with("""
+      You passed {turned * read} of 1 secret.
+      Ann: {turned} of 1 turned right, 0 of 0 read right.
+      Bob: 0 of 0 turned right, {read} of 1 read right.
+
+      """)
+  })
+}

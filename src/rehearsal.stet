@@ -4,6 +4,7 @@ import ./act { Conjuror, Names, Part, Performance }
 import ./drawing
 import ./practice { RoundCount }
 import ./quiz { Question, Round }
+import ./score { Score }
 import ./secrets
 import ./session { Session }
 import ./tray { CoinCount }
@@ -22,14 +23,18 @@ const wipe = "\u{1b}[H\u{1b}[2J\u{1b}[3J"
 
 pub fn run(edit terminal: Session, names: Names, options: Options) {
   Console.print("{session.legend}\nNothing is marked until you have both answered. Type q to stop.")
+  var score = Score()
   for index in 0..options.rounds {
     turner = index % 2
     roles = "{names[turner]} turns, and {names[1 - turner]} reads"
     Console.print("\nRound {index + 1} of {options.rounds}: {roles}.")
     dealt = terminal.deal(:turn, options.coins)
     performance = perform(edit terminal, names, turner, dealt) else break
+    score.add(performance)
     Console.print("\n{performance.report(names)}")
   }
+
+  Console.print("\n{score.report(names)}")
 }
 
 // Runs the act up to the reader's answer. Returns none if either conjuror stopped.
