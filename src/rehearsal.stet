@@ -2,11 +2,12 @@
 import cli
 import ./act { Conjuror, Names, Part, Performance }
 import ./drawing
+import ./feedback
 import ./practice { RoundCount }
-import ./quiz { Question, Round }
+import ./quiz { Round }
 import ./score { Score }
 import ./secrets
-import ./session { Session }
+import ./session { Marking, Session }
 import ./tray { CoinCount }
 import ./trick { Number }
 
@@ -30,8 +31,7 @@ pub fn run(edit terminal: Session, names: Names, options: Options) {
     Console.print("\nRound {index + 1} of {options.rounds}: {roles}.")
     dealt = terminal.deal(:turn, options.coins)
     performance = perform(edit terminal, names, turner, dealt) else break
-    score.add(performance)
-    Console.print("\n{performance.report(names)}")
+    if not review(edit terminal, edit score, names, performance) { break }
   }
 
   Console.print("\n{score.report(names)}")
@@ -87,4 +87,39 @@ fn wanted(round: Round) -> Text {
     :turn => "a coin from 0 to {round.tray.coins - 1}"
     :read => "a color and an animal"
   }
+}
+
+// Scores a performance, gives the verdict, and traces each slip. Returns false if they stopped.
+fn review(
+  edit terminal: Session,
+  edit score: Score,
+  names: Names,
+  performance: Performance,
+) -> Bool {
+  score.add(performance)
+  Console.print("\n{performance.report(names)}")
+  for part in [performance.turn, performance.reading] {
+    if part.is_right() { continue }
+    if trace_slip(edit terminal, names[part.conjuror], part) == :stopped { return false }
+  }
+
+  true
+}
+
+// A coin or a name alone can't show which step failed, so this asks for the number before it, and
+// returns how that was marked.
+fn trace_slip(edit terminal: Session, name: Str, part: Part) -> Marking {
+  proved require not part.is_right()
+
+  round = part.round
+  wording = "{name}, what number did you make the tray?"
+  number = terminal.ask(round, :number, is_guided: false, wording: wording)
+  working = match number {
+    :right => feedback.correction(round, round.last_step(), part.answer, is_guided: false)
+    :missed(_) => feedback.solution(round, round.last_step())
+    :stopped => return number
+  }
+
+  Console.print("\n{working}")
+  number
 }

@@ -15,8 +15,11 @@ pub type Session { input: io.Reader, rng: random.Rng }
 
 pub fn Session.new(seed: u64) -> Session { Session { input: io.stdin(), rng: random.new(seed) } }
 
-// How a round, or one step of it, ended. A round is right only if all of its steps were.
+// How a round ended. It's right only if all of its steps were.
 pub type Outcome = right | missed | stopped
+
+// How one step ended. A miss has the wrong answer, if one was given.
+pub type Marking = right | missed(answer: Int?) | stopped
 
 pub fn Session.deal(edit self, role: Role, coins: CoinCount) -> Round {
   quiz.deal(edit @rng, role, coins)
@@ -26,14 +29,14 @@ pub fn Session.deal_again(edit self, missed: Round) -> Round { quiz.deal_again(e
 
 pub fn Session.play(edit self, round: Round, is_guided: Bool) -> Outcome {
   // A round is right just if each of its questions was asked once, and answered right.
-  claim before Session.ask(_, played, question, guided) {
+  claim before Session.ask(_, played, question, guided, _) {
     played == round
       and guided == is_guided
       and round.questions(is_guided).get(Session.ask.calls.size) == question
   }
 
   claim if succeeds {
-    (result == :right) == every Session.ask(_, _, _, _) returned outcome { outcome == :right }
+    (result == :right) == every Session.ask(_, _, _, _, _) returned marking { marking == :right }
   }
 
   claim if succeeds and result == :right {
@@ -55,9 +58,9 @@ pub fn Session.play(edit self, round: Round, is_guided: Bool) -> Outcome {
   Console.print("{scene(round)}\n\n{drawing.whole(round.tray)}")
   var outcome = Outcome.right
   for question in round.questions(is_guided) {
-    match @ask(round, question, is_guided) {
+    match @ask(round, question, is_guided, question.prompt()) {
       :right => {}
-      :missed => outcome = :missed
+      :missed(_) => outcome = :missed
       :stopped => return :stopped
     }
   }
@@ -78,7 +81,13 @@ spec fn was_answered_right(round: Round, question: Question) -> Bool {
   last Question.parse_reply(_, _) returned :answer(answer) and round.is_right(question, answer)
 }
 
-fn Session.ask(edit self, round: Round, question: Question, is_guided: Bool) -> Outcome {
+pub fn Session.ask(
+  edit self,
+  round: Round,
+  question: Question,
+  is_guided: Bool,
+  wording: Str,
+) -> Marking {
   // Only a reply that's understood, or the learner stopping, ends a step.
   claim if succeeds { (result == :stopped) == (Session.prompt(_, _) returned none) }
   claim if succeeds and result != :stopped {
@@ -109,13 +118,14 @@ fn Session.ask(edit self, round: Round, question: Question, is_guided: Bool) -> 
   }
 
   loop {
-    line = @prompt(question.prompt()) else return :stopped
+    line = @prompt(wording) else return :stopped
     match question.parse_reply(line) {
       :answer(answer) if round.is_right(question, answer) => {
         Console.print("Right.")
         return :right
       }
-      :answer(answer) => return miss(feedback.correction(round, question, answer, is_guided))
+      :answer(answer) =>
+        return miss(feedback.correction(round, question, answer, is_guided), answer)
       :no_coin => return miss(feedback.no_coin_turned(round))
       :show_me => return miss("\n{feedback.solution(round, question)}")
       :unclear => {
@@ -141,7 +151,7 @@ pub fn Session.prompt(edit self, text: Str) -> Text? {
   if quiz.is_quit(line) { none } else { line }
 }
 
-fn miss(explanation: Str) -> Outcome {
+fn miss(explanation: Str, answer: Int? = none) -> Marking {
   Console.print(explanation)
-  :missed
+  :missed(answer)
 }
