@@ -98,7 +98,7 @@ pub fn no_coin_turned(round: Round) -> Text {
 }
 
 // Returns the masks whose weight is in one of the numbers and not in the other.
-fn masks_gone_wrong(tray: Tray, answer: Number, right: Number) -> List<Mask> {
+pub fn masks_gone_wrong(tray: Tray, answer: Number, right: Number) -> List<Mask> {
   require answer < tray.coins, right < tray.coins
   claim are_the_wrong_masks(result, answer, right)
 

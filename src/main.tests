@@ -858,3 +858,300 @@ test "a round that's stopped in its tracing is still scored" with scenarios {
       """
   })
 }
+
+test "a turner's wrong number is traced to its mask, and the reader isn't blamed" with scenarios {
+  with_tool(() => {
+    replies = "\n1\n\nred goat\n11\n"
+    expect output_of("rehearse Ann Bob --coins 16 --rounds 1 --seed 3", replies) == """
+      {rehearsal_opening}
+
+      Round 1 of 1: Ann turns, and Bob reads.
+
+      Ann, press Enter when Bob has looked away. The audience whispers "red cat", and lays out:
+
+            0 1 2 3 4 5 6 7
+         0  ○ ○ ○ ○ ○ ○ ● ●
+         8  ○ ○ ● ● ○ ○ ○ ●
+
+      Which coin do you turn? {wipe}
+      Bob, press Enter to walk in. Your partner has turned a coin. You walk in and see:
+
+            0 1 2 3 4 5 6 7
+         0  ○ ● ○ ○ ○ ○ ● ●
+         8  ○ ○ ● ● ○ ○ ○ ●
+
+      What is the secret called?{" "}
+      The audience whispered "red cat".
+      Ann turned coin 1 in 0 s, and Bob said "red goat" in 0 s.
+      The secret was lost: Ann slipped, and Bob read the tray right.
+
+      Ann, what number did you make the tray? No, 11 goes wrong at mask 4.
+
+            mask 4
+            0 1 2 3 4 5 6 7
+         0  · · · · ○ ○ ● ●
+         8  · · · · ○ ○ ○ ●
+            3 heads: odd
+
+      Mask 4 is odd, but you left out its 4.
+      Add up the odd masks: the tray spells 1 + 2 + 4 + 8 = 15.
+
+                    8  4  2  1
+            tray    1  1  1  1  = 15
+            secret  1  0  1  0  = 10
+            coin    0  1  0  1  = 5
+
+      Put a 1 wherever the tray and the secret differ, and turn coin 5.
+
+      You passed 0 of 1 secret.
+      Ann: 0 of 1 turned right, 0 of 0 read right. Slips: mask 4 (1).
+      Bob: 0 of 0 turned right, 1 of 1 read right.
+
+      """
+  })
+}
+
+test "only a coin on the tray or a secret's name is an answer, and the rest cost nothing"
+    with scenarios {
+  with_tool(() => {
+    replies = "\nnone\n?\n8\n4\n\n5\n?\nwhite hare\neh\n5\n"
+    expect output_of("rehearse Ann Bob --coins 8 --rounds 1 --seed 2", replies) == """
+      {rehearsal_opening}
+
+      Round 1 of 1: Ann turns, and Bob reads.
+
+      Ann, press Enter when Bob has looked away. The audience whispers "black fox", and lays out:
+
+            0 1 2 3 4 5 6 7
+         0  ● ● ● ○ ● ○ ● ○
+
+      Which coin do you turn? Type a coin from 0 to 7, or q to stop.
+
+      Which coin do you turn? Type a coin from 0 to 7, or q to stop.
+
+      Which coin do you turn? Type a coin from 0 to 7, or q to stop.
+
+      Which coin do you turn? {wipe}
+      Bob, press Enter to walk in. Your partner has turned a coin. You walk in and see:
+
+            0 1 2 3 4 5 6 7
+         0  ● ● ● ○ ○ ○ ● ○
+
+      What is the secret called? Type a color and an animal, or q to stop.
+
+      What is the secret called? Type a color and an animal, or q to stop.
+
+      What is the secret called?{" "}
+      The audience whispered "black fox".
+      Ann turned coin 4 in 0 s, and Bob said "white hare" in 0 s.
+      The secret was lost: Ann turned the right coin, and Bob slipped.
+
+      Bob, what number did you make the tray? Type a number, ? to be shown, or q to stop.
+
+      Bob, what number did you make the tray? Right.
+
+      No, that is secret 63. Secret 5 is black fox: black is 0, and fox adds 5.
+
+      You passed 0 of 1 secret.
+      Ann: 1 of 1 turned right, 0 of 0 read right.
+      Bob: 0 of 0 turned right, 0 of 1 read right. Slips: name (1).
+
+      """
+  })
+}
+
+test "two slips that cancel don't pass the secret, and both are traced" with scenarios {
+  with_tool(() => {
+    replies = "\n5\n\nblack fox\n1\n5\n"
+    expect output_of("rehearse Ann Bob --coins 8 --rounds 1 --seed 2", replies) == """
+      {rehearsal_opening}
+
+      Round 1 of 1: Ann turns, and Bob reads.
+
+      Ann, press Enter when Bob has looked away. The audience whispers "black fox", and lays out:
+
+            0 1 2 3 4 5 6 7
+         0  ● ● ● ○ ● ○ ● ○
+
+      Which coin do you turn? {wipe}
+      Bob, press Enter to walk in. Your partner has turned a coin. You walk in and see:
+
+            0 1 2 3 4 5 6 7
+         0  ● ● ● ○ ● ● ● ○
+
+      What is the secret called?{" "}
+      The audience whispered "black fox".
+      Ann turned coin 5 in 0 s, and Bob said "black fox" in 0 s.
+      Ann and Bob both slipped. The slips cancelled, so it doesn't count as passed.
+
+      Ann, what number did you make the tray? Right.
+
+      No, your partner would read black eel, which is secret 4.
+      Your 5 goes wrong in column 1.
+      That's the secret's own number. Combine it with the tray's.
+
+                    4  2  1
+            tray    0  0  1  = 1
+            secret  1  0  1  = 5
+            coin    1  0  0  = 4
+
+      Put a 1 wherever the tray and the secret differ, and turn coin 4.
+
+      Bob, what number did you make the tray? No, 5 goes wrong at mask 1.
+
+            mask 1
+            0 1 2 3 4 5 6 7
+         0  · ● · ○ · ● · ○
+            2 heads: even
+
+      Mask 1 is even, but you added its 1.
+      Only mask 4 is odd, so the tray spells 4.
+
+      Secret 4 is black eel: black is 0, and eel adds 4.
+
+      You passed 0 of 1 secret.
+      Ann: 0 of 1 turned right, 0 of 0 read right. Slips: coin (1).
+      Bob: 0 of 0 turned right, 0 of 1 read right. Slips: mask 1 (1).
+
+      """
+  })
+}
+
+test "slips add up over both roles, and an unfinished round isn't scored" with scenarios {
+  with_tool(() => {
+    replies =
+      "\n2\n\nblack ant\n0\n\n3\n\nblack cat\n2\n\n0\n\nblack bear\n1\n\n2\n\nblack bear\n\n2\nq\n"
+    expect output_of("rehearse Ann Bob --coins 4 --seed 1", replies) == """
+      {rehearsal_opening}
+
+      Round 1 of 6: Ann turns, and Bob reads.
+
+      Ann, press Enter when Bob has looked away. The audience whispers "black cat", and lays out:
+
+            0 1 2 3
+         0  ● ○ ● ○
+
+      Which coin do you turn? {wipe}
+      Bob, press Enter to walk in. Your partner has turned a coin. You walk in and see:
+
+            0 1 2 3
+         0  ● ○ ○ ○
+
+      What is the secret called?{" "}
+      The audience whispered "black cat".
+      Ann turned coin 2 in 0 s, and Bob said "black ant" in 0 s.
+      The secret was lost: Ann slipped, and Bob read the tray right.
+
+      Ann, what number did you make the tray? No, 0 goes wrong at mask 2.
+
+            mask 2
+            0 1 2 3
+         0  · · ● ○
+            1 head: odd
+
+      Mask 2 is odd, but you left out its 2.
+      Only mask 2 is odd, so the tray spells 2.
+
+                    2  1
+            tray    1  0  = 2
+            secret  1  0  = 2
+            coin    0  0  = 0
+
+      Put a 1 wherever the tray and the secret differ, and turn coin 0.
+
+      Round 2 of 6: Bob turns, and Ann reads.
+
+      Bob, press Enter when Ann has looked away. The audience whispers "black bear", and lays out:
+
+            0 1 2 3
+         0  ○ ○ ● ○
+
+      Which coin do you turn? {wipe}
+      Ann, press Enter to walk in. Your partner has turned a coin. You walk in and see:
+
+            0 1 2 3
+         0  ○ ○ ● ●
+
+      What is the secret called?{" "}
+      The audience whispered "black bear".
+      Bob turned coin 3 in 0 s, and Ann said "black cat" in 0 s.
+      The secret was lost: Bob turned the right coin, and Ann slipped.
+
+      Ann, what number did you make the tray? No, 2 goes wrong at masks 1 and 2.
+
+            mask 1              mask 2
+            0 1 2 3             0 1 2 3
+         0  · ○ · ●             · · ● ●
+            1 head: odd         2 heads: even
+
+      Mask 1 is odd, but you left out its 1.
+      Mask 2 is even, but you added its 2.
+      Only mask 1 is odd, so the tray spells 1.
+
+      Secret 1 is black bear: black is 0, and bear adds 1.
+
+      Round 3 of 6: Ann turns, and Bob reads.
+
+      Ann, press Enter when Bob has looked away. The audience whispers "black ant", and lays out:
+
+            0 1 2 3
+         0  ● ● ○ ○
+
+      Which coin do you turn? {wipe}
+      Bob, press Enter to walk in. Your partner has turned a coin. You walk in and see:
+
+            0 1 2 3
+         0  ○ ● ○ ○
+
+      What is the secret called?{" "}
+      The audience whispered "black ant".
+      Ann turned coin 0 in 0 s, and Bob said "black bear" in 0 s.
+      The secret was lost: Ann slipped, and Bob read the tray right.
+
+      Ann, what number did you make the tray? Right.
+
+      No, your partner would read black bear, which is secret 1.
+      Your 0 goes wrong in column 1.
+      That's the secret's own number. Combine it with the tray's.
+
+                    2  1
+            tray    0  1  = 1
+            secret  0  0  = 0
+            coin    0  1  = 1
+
+      Put a 1 wherever the tray and the secret differ, and turn coin 1.
+
+      Round 4 of 6: Bob turns, and Ann reads.
+
+      Bob, press Enter when Ann has looked away. The audience whispers "black bear", and lays out:
+
+            0 1 2 3
+         0  ○ ● ● ○
+
+      Which coin do you turn? {wipe}
+      Ann, press Enter to walk in. Your partner has turned a coin. You walk in and see:
+
+            0 1 2 3
+         0  ○ ● ○ ○
+
+      What is the secret called?{" "}
+      The audience whispered "black bear".
+      Bob turned coin 2 in 0 s, and Ann said "black bear" in 0 s.
+      The secret was passed.
+
+      Round 5 of 6: Ann turns, and Bob reads.
+
+      Ann, press Enter when Bob has looked away. The audience whispers "black cat", and lays out:
+
+            0 1 2 3
+         0  ● ○ ○ ○
+
+      Which coin do you turn? {wipe}
+      Bob, press Enter to walk in.{" "}
+      You passed 1 of 4 secrets.
+      Ann: 0 of 2 turned right, 1 of 2 read right. Slips: mask 2 (2), mask 1 (1), coin (1).
+      Bob: 2 of 2 turned right, 2 of 2 read right.
+
+      """
+  })
+}

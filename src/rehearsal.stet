@@ -100,7 +100,9 @@ fn review(
   Console.print("\n{performance.report(names)}")
   for part in [performance.turn, performance.reading] {
     if part.is_right() { continue }
-    if trace_slip(edit terminal, names[part.conjuror], part) == :stopped { return false }
+    number = trace_slip(edit terminal, names[part.conjuror], part)
+    if number == :stopped { return false }
+    score.add_slips(part, number)
   }
 
   true
