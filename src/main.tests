@@ -1,6 +1,7 @@
 // These tests run the real main on a simulated machine.
 import shlex
 import server/scenarios { run_command, start_command }
+import ./partners
 import ./pupil
 
 fn with_tool(scene: fn()) { scenarios.run(main, autostart: false, scene) }
@@ -1154,4 +1155,29 @@ test "slips add up over both roles, and an unfinished round isn't scored" with s
 
       """
   })
+}
+
+type Plans = List<partners.Plan> where 1 <= it.size <= 12
+
+test "however two partners slip, the verdicts and the score match their own" (
+  seed: u64,
+  plans: Plans,
+) with scenarios {
+  with_tool(() => partners.rehearse(2 << Int(seed % 6), seed, plans))
+}
+
+test "every kind of slip is traced and scored, in both roles on every size of tray" with scenarios {
+  makings: List<partners.Making> = [:right, :off_by(0), :off_by(37), :too_large(0), :shown]
+  namings: List<partners.Naming> = [:spelled, :whispered, :secret(63)]
+  var plans = List<partners.Plan>()
+  for coin in [partners.Coin.right, :off_by(21)] {
+    for naming in namings {
+      for making in makings {
+        plans.push(partners.Plan { coin, naming, turner_makes: making, reader_makes: making })
+      }
+    }
+  }
+
+  coins = each(2, 4, 8, 16, 32, 64)
+  with_tool(() => partners.rehearse(coins, 1, plans))
 }

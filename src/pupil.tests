@@ -44,14 +44,14 @@ fn answer_to(screen: Str) -> Text {
   name_of(spelled)
 }
 
-fn name_of(secret: Int) -> Text {
+pub fn name_of(secret: Int) -> Text {
   colors = "black red orange yellow green blue purple white".words().list()
   animals = "ant bear cat dog eel fox goat hare".words().list()
   "{colors[secret / 8]} {animals[secret % 8]}"
 }
 
 // Returns the positions of the heads, in the rows down to the first blank line.
-fn heads_drawn(rows: [Str]) -> List<Int> {
+pub fn heads_drawn(rows: [Str]) -> List<Int> {
   var heads = List<Int>()
   for row in rows {
     if row.is_blank() { break }
