@@ -13,11 +13,40 @@ pub data Part { conjuror: Conjuror, round: Round, answer: Number, took: Duration
 
 pub fn Part.is_right(self) -> Bool { @round.is_right(@round.last_step(), @answer) }
 
-pub data Performance { turn: Part, reading: Part }
+pub type Performance { pub readonly turn: Part, pub readonly reading: Part }
+  claim is_one_act(@turn, @reading)
+
+// One conjuror turned a coin on the tray, and the other read the tray as it was left.
+pub spec fn is_one_act(turn: Part, reading: Part) -> Bool {
+  turn.round.role == :turn
+    and reading.round.role == :read
+    and turn.conjuror != reading.conjuror
+    and turn.answer < turn.round.tray.coins
+    and reading.round.tray == turn.round.tray.turned(turn.answer)
+}
+
+pub fn Performance.new(turn: Part, reading: Part) -> Performance {
+  proved require is_one_act(turn, reading)
+
+  Performance { turn, reading }
+}
+
+// What the tray that was left spells, going coin by coin.
+pub spec fn Performance.spelled(self) -> Int { trick.read_coin_by_coin(@reading.round.tray.heads) }
+
+// Neither of these depends on what the other conjuror should have answered.
+pub spec fn Performance.was_turned_right(self) -> Bool { @spelled() == @turn.round.secret }
+pub spec fn Performance.was_read_right(self) -> Bool { @reading.answer == @spelled() }
 
 pub type Verdict = passed | turner_slipped | reader_slipped | both_slipped | slips_cancelled
 
 pub fn Performance.verdict(self) -> Verdict {
+  claim (result is :passed | :reader_slipped) == @was_turned_right()
+  claim (result is :passed | :turner_slipped) == @was_read_right()
+
+  // The whispered name is only ever said by a pass, or by two slips that cancel.
+  claim (result is :passed | :slips_cancelled) == (@reading.answer == @turn.round.secret)
+
   match (@turn.is_right(), @reading.is_right()) {
     (true, true) => :passed
     (false, true) => :turner_slipped

@@ -3,7 +3,7 @@ import ./tray { Tray }
 // Bob turns, and Ann reads.
 fn performed(tray: Tray, secret: Number, coin: Number, named: Number) -> Performance {
   turning = Round(:turn, tray, secret)
-  Performance {
+  Performance(
     turn: Part { conjuror: 1, round: turning, answer: coin, took: 61_999ms },
     reading: Part {
       conjuror: 0,
@@ -11,7 +11,7 @@ fn performed(tray: Tray, secret: Number, coin: Number, named: Number) -> Perform
       answer: named,
       took: 2s,
     },
-  }
+  )
 }
 
 // The tray spells 4, so coin 2 passes secret 6, and coin 7 leaves a tray that spells 3.

@@ -39,6 +39,16 @@ pub fn run(edit terminal: Session, names: Names, options: Options) {
 
 // Runs the act up to the reader's answer. Returns none if either conjuror stopped.
 fn perform(edit terminal: Session, names: Names, turner: Conjuror, dealt: Round) -> Performance? {
+  proved require dealt.role == :turn
+
+  // The performance has what each conjuror was shown, and what they answered.
+  claim if succeeds and result is some(performance) {
+    performance.turn.conjuror == turner
+      and performance.turn.round == dealt
+      and take_part(_, turner, dealt) returned some(performance.turn)
+      and last take_part(_, _, _) returned some(performance.reading)
+  }
+
   reader = 1 - turner
   if not terminal.carries_on("{names[turner]}, press Enter when {names[reader]} has looked away.") {
     return none
@@ -50,12 +60,22 @@ fn perform(edit terminal: Session, names: Names, turner: Conjuror, dealt: Round)
 
   left = dealt.tray.turned(turn.answer)
   reading = try take_part(edit terminal, reader, quiz.reading_of(left))
-  Performance { turn, reading }
+  Performance(turn, reading)
 }
 
 // Shows a conjuror their tray, and takes their answer with no comment. Returns none if they
 // stopped.
 fn take_part(edit terminal: Session, conjuror: Conjuror, round: Round) -> Part? {
+  claim if succeeds and result is some(part) {
+    part.conjuror == conjuror
+      and part.round == round
+      and last parse_answer(_, _) returned some(part.answer)
+  }
+
+  claim if succeeds and result is some(part) and round.role == :turn {
+    part.answer < round.tray.coins
+  }
+
   Console.print("{scene(round)}\n\n{drawing.whole(round.tray)}")
   shown = Clock.monotonic()
   loop {
@@ -96,6 +116,26 @@ fn review(
   names: Names,
   performance: Performance,
 ) -> Bool {
+  // The performance is scored once, even if they stop while it's traced.
+  claim Score.add.calls.size <= 1 and Score.add(_, performance) called
+
+  // Only a conjuror who slipped is asked about it, by their own name and on their own tray.
+  claim before trace_slip(_, name, part) {
+    name == names[part.conjuror]
+      and ((part == performance.turn and not performance.was_turned_right())
+        or (part == performance.reading and not performance.was_read_right()))
+  }
+
+  claim if succeeds and result {
+    (performance.was_turned_right() or trace_slip(part: performance.turn) called)
+      and (performance.was_read_right() or trace_slip(part: performance.reading) called)
+  }
+
+  // Slips are counted against whoever was just asked, by how their number was marked.
+  claim before Score.add_slips(_, part, number) {
+    last trace_slip(_, _, traced) returned marking and traced == part and marking == number
+  }
+
   score.add(performance)
   Console.print("\n{performance.report(names)}")
   for part in [performance.turn, performance.reading] {
@@ -112,6 +152,20 @@ fn review(
 // returns how that was marked.
 fn trace_slip(edit terminal: Session, name: Str, part: Part) -> Marking {
   proved require not part.is_right()
+
+  // The number is asked for as in an unguided round, on the tray that this conjuror saw.
+  claim before Session.ask(_, asked, question, is_guided, _) {
+    asked == part.round and question == :number and not is_guided
+  }
+
+  claim if succeeds {
+    last Session.ask(_, _, _, _, _) returned marking and marking == result
+  }
+
+  // The coin or the name is only blamed after a right number.
+  claim before feedback.correction(_, question, _, _) {
+    question == :number or last Session.ask(_, _, _, _, _) returned :right
+  }
 
   round = part.round
   wording = "{name}, what number did you make the tray?"

@@ -1,8 +1,9 @@
 // The score of a rehearsal.
-import ./act { Names, Part, Performance }
+import ./act { Conjuror, Names, Part, Performance }
 import ./feedback
 import ./session { Marking }
-import ./trick
+import ./tray { Tray }
+import ./trick { Mask }
 
 // How one conjuror has done in one role.
 data Tally { right: Size = 0, played: Size = 0 }
@@ -17,11 +18,34 @@ pub type Score { secrets: Tally, cards: [Card; 2] }
 pub fn Score.new() -> Score { Score { secrets: Tally {}, cards: [Card {}, Card {}] } }
 
 pub fn Score.add(edit self, performance: Performance) {
+  // Each conjuror gets just their own mark, and the secret only passes if both were right.
+  claim is_marked(
+    @secrets,
+    old @secrets,
+    performance.was_turned_right() and performance.was_read_right(),
+  )
+  claim every conjuror: Conjuror {
+    now = @cards[conjuror]
+    was = (old @cards)[conjuror]
+    now.slips == was.slips
+      and if conjuror == performance.turn.conjuror {
+        is_marked(now.turns, was.turns, performance.was_turned_right())
+          and now.readings == was.readings
+      } else {
+        is_marked(now.readings, was.readings, performance.was_read_right())
+          and now.turns == was.turns
+      }
+  }
+
   turn = performance.turn
   reading = performance.reading
   @secrets.add(performance.verdict() == :passed)
   @cards[turn.conjuror].turns.add(turn.is_right())
   @cards[reading.conjuror].readings.add(reading.is_right())
+}
+
+spec fn is_marked(now: Tally, was: Tally, is_right: Bool) -> Bool {
+  now.played == was.played + 1 and now.right == was.right + Int(is_right)
 }
 
 fn Tally.add(edit self, is_right: Bool) {
@@ -31,16 +55,41 @@ fn Tally.add(edit self, is_right: Bool) {
 
 // Takes a part that went wrong, and the marking of the number that its conjuror made the tray.
 pub fn Score.add_slips(edit self, part: Part, number: Marking) {
+  // Tracing changes no mark, and nothing of the partner's.
+  claim @secrets == old @secrets and @cards[1 - part.conjuror] == (old @cards)[1 - part.conjuror]
+  spec was = (old @cards)[part.conjuror]
+  claim @cards[part.conjuror] == Card { ..was, slips: @cards[part.conjuror].slips }
+
+  // A right number counts against the last step, and a wrong one against the masks that it has
+  // wrong.
+  claim @cards[part.conjuror].slips.coin
+    == was.slips.coin + Int(number == :right and part.round.role == :turn)
+  claim @cards[part.conjuror].slips.name
+    == was.slips.name + Int(number == :right and part.round.role == :read)
+  claim every mask: Mask {
+    @cards[part.conjuror].slips.masks[mask]
+      == was.slips.masks[mask] + Int(has_wrong(number, part.round.tray, mask))
+  }
+
   tray = part.round.tray
   edit slips = @cards[part.conjuror].slips
   match number {
     :right if part.round.role == :turn => slips.coin += 1
     :right => slips.name += 1
     :missed(some(answer)) if answer < tray.coins => {
-      for mask in feedback.masks_gone_wrong(tray, answer, tray.spells()) { slips.masks[mask] += 1 }
+      wrong = feedback.masks_gone_wrong(tray, answer, tray.spells())
+      for mask in 0..6 { slips.masks[mask] += Int(wrong.has(mask)) }
     }
     :missed(_) | :stopped => {}
   }
+}
+
+// The number is one that the tray could spell, and it has this mask wrong.
+spec fn has_wrong(number: Marking, tray: Tray, mask: Mask) -> Bool {
+  number is :missed(some(answer))
+    and 0 <= answer < tray.coins
+    and trick.has_weight(answer, mask)
+      != trick.has_weight(trick.read_coin_by_coin(tray.heads), mask)
 }
 
 pub fn Score.report(self, names: Names) -> Text {

@@ -112,6 +112,14 @@ pub fn Session.ask(
 
   claim after feedback.correction(_, _, _, _) returned text { Console.print(text) called }
 
+  // A miss has the answer that was given, if there was one.
+  claim if succeeds and result is :missed(given) {
+    last Question.parse_reply(_, _) returned reply and match reply {
+      :answer(answer) => given == answer
+      else => given is none
+    }
+  }
+
   // What's marked is what was typed.
   claim before Question.parse_reply(asked, line) {
     asked == question and last Session.prompt(_, _) returned some(typed) and typed == line
