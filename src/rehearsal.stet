@@ -8,7 +8,7 @@ import ./quiz { Round }
 import ./score { Score }
 import ./secrets
 import ./session { Marking, Session }
-import ./tray { CoinCount }
+import ./tray { CoinCount, Tray }
 import ./trick { Number }
 
 pub data Options {
@@ -49,6 +49,28 @@ fn perform(edit terminal: Session, names: Names, turner: Conjuror, dealt: Round)
       and last take_part(_, _, _) returned some(performance.reading)
   }
 
+  // Once a coin is given, the screen is wiped. It then gets just fixed words, the reader's name and
+  // the tray that was left.
+  claim before Stdout.write(bytes) {
+    if last take_part(_, _, _) returned some(_) {
+      if Stdout.write(wipe) called {
+        bytes == "\n{names[1 - turner]}, press Enter to walk in. ".bytes
+          or bytes == "\nWhat is the secret called? ".bytes
+      } else {
+        bytes == wipe.bytes
+      }
+    }
+  }
+
+  claim before Console.print(line) {
+    if last take_part(_, _, _) returned some(turn) {
+      Stdout.write(wipe) called and is_for_reader(line, dealt.tray.turned(turn.answer))
+    }
+  }
+
+  claim never uses Log
+  claim never uses Stdout except [Stdout.write, Console.print]
+
   reader = 1 - turner
   if not terminal.carries_on("{names[turner]}, press Enter when {names[reader]} has looked away.") {
     return none
@@ -61,6 +83,12 @@ fn perform(edit terminal: Session, names: Names, turner: Conjuror, dealt: Round)
   left = dealt.tray.turned(turn.answer)
   reading = try take_part(edit terminal, reader, quiz.reading_of(left))
   Performance(turn, reading)
+}
+
+spec fn is_for_reader(line: Str, left: Tray) -> Bool {
+  line == ""
+    or line == "Type a color and an animal, or q to stop."
+    or line == "Your partner has turned a coin. You walk in and see:\n\n{drawing.whole(left)}"
 }
 
 // Shows a conjuror their tray, and takes their answer with no comment. Returns none if they
