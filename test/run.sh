@@ -25,18 +25,40 @@ grep -F 'All is well' out
 grep -F 'Tried 100,000,001 trays' out
 grep -F 'All is well' out
 
+# Waits until the running program has written this text to the file out.
+await() {
+  tries=0
+  until grep -qF "$1" out; do
+    tries=$((tries + 1))
+    [ "$tries" -lt 300 ] || { echo "this was never printed: $1"; exit 1; }
+    sleep 0.1
+  done
+}
+
 # A question has to reach the learner before the program waits for the answer.
 mkfifo answers
 "$PROGRAM" practice --coins 8 --rounds 1 --seed 1 < answers > out &
 trainer=$!
 exec 3> answers
-tries=0
-until grep -qF 'What number does the tray spell?' out; do
-  tries=$((tries + 1))
-  [ "$tries" -lt 300 ] || { echo "no question was asked"; exit 1; }
-  sleep 0.1
-done
+await 'What number does the tray spell?'
 printf '4\r\nblack eel' >&3
 exec 3>&-
 wait "$trainer"
 grep -F 'You got 1 of 1 round right.' out
+
+# The wipe has to come as soon as the coin is given, though the output isn't a terminal.
+"$PROGRAM" rehearse Ann Bob --coins 8 --rounds 1 --seed 2 < answers > out &
+trainer=$!
+exec 3> answers
+printf '\n4\n' >&3
+await "$(printf 'Which coin do you turn? \033[H\033[2J\033[3J')"
+printf '\r\nblack fox' >&3
+exec 3>&-
+wait "$trainer"
+grep -F 'You passed 1 of 1 secret.' out
+
+# A long rehearsal. Spare replies are asked for again, so these fit however a round goes.
+yes "$(printf '\n0\n\nblack ant\n?\n?')" | head -n 12000 > replies
+"$PROGRAM" rehearse Ann Bob --rounds 2000 --seed 1 < replies > out
+[ "$(grep -c '^The audience whispered' out)" -eq 2000 ]
+grep -E '^Bob: [0-9]+ of 1000 turned right, [0-9]+ of 1000 read right\.$' out
