@@ -19,8 +19,8 @@ None.
    back in.
 9. In a rehearsal, from the wipe until the reader has answered, the screen gives away nothing about
    the secret or the coin, except by the tray that was really left.
-10. In a rehearsal, each of us is marked on the tray that we saw, and is never blamed for the other's
-    slip.
+10. In a rehearsal, each of us is marked on the tray that we saw, and is never blamed for the
+    other's slip.
 
 ## Other rules
 - Lessons and practice ask for the working one step at a time. Each step is put right before the
@@ -33,8 +33,8 @@ None.
 - A round of a lesson or of practice counts as right only if every step was right the first time.
   Asking to be shown is a miss.
 - A reply that can't be understood is asked for again, and costs nothing. A number that's too large
-  for the tray is a wrong answer, and so is "none" for the coin, except when a rehearsal asks for the
-  coin. One of 2^63 or more isn't understood.
+  for the tray is a wrong answer, and so is "none" for the coin, except when a rehearsal asks for
+  the coin. One of 2^63 or more isn't understood.
 - In a round, the reader has to give the secret's name, and not its number.
 - A lesson is passed by four right rounds: reading and turning with the masks counted one by one,
   and then both without. A missed round is dealt again, and never on the tray that was missed.
@@ -45,12 +45,13 @@ None.
   secret names, and the tray is then read as the secret.
 - In a typed tray, a line end is a line feed, a carriage return or both. Text with anything but H, T
   and separators is told what a tray has to be, and not that its rows are uneven.
-- A tray of n coins passes the first n secrets. Every tray and every secret is equally likely, except
-  that a round that's dealt again leaves out the missed tray.
+- A tray of n coins passes the first n secrets. Every tray and every secret is equally likely,
+  except that a round that's dealt again leaves out the missed tray.
 
 ## Other rules of a rehearsal
-- Blank or equal names are refused with exit code 2. Names are compared and shown as they were typed,
-  so "Ann" and "ann" are two people. The first named turns in odd rounds, and reads in even ones.
+- Blank or equal names are refused with exit code 2. Names are compared and shown as they were
+  typed, so "Ann" and "ann" are two people. The first named turns in odd rounds, and reads in even
+  ones.
 - A seed deals the trays and secrets of `practice --role turn`, whatever we answer.
 - The turner sees the secret's name without its number. Anything but a coin on the tray, even "none"
   or `?`, is asked for again at no cost. The coin is turned, right or wrong, with no comment.
@@ -60,15 +61,15 @@ None.
 - The turner is right if the tray that was left spells the secret. The reader is right if they named
   what that tray spells. The secret is passed only if both are right, so two slips that give the
   whispered name are said to have cancelled, and don't pass it.
-- A time is the whole seconds, rounded down, from the tray being shown to its answer. The clock keeps
-  running while a reply is asked for again.
-- Whoever slipped, the turner first, is asked what number they made the tray that they saw. The reply
-  is treated as in an unguided round. A right number is followed by the correction of their coin or
-  name, and any other reply by just the working that `?` shows for it. The reader's working is for
-  the secret that their tray spelled. Tracing never changes the verdict.
+- A time is the whole seconds, rounded down, from the tray being shown to its answer. The clock
+  keeps running while a reply is asked for again.
+- Whoever slipped, the turner first, is asked what number they made the tray that they saw. The
+  reply is treated as in an unguided round. A right number is followed by the correction of their
+  coin or name, and any other reply by just the working that `?` shows for it. The reader's working
+  is for the secret that their tray spelled. Tracing never changes the verdict.
 - In tracing, a wrong number that the tray could spell counts one slip against each mask that it has
-  wrong, and a right one counts one against "coin" or "name". `?` or a number that's too large counts
-  none.
+  wrong, and a right one counts one against "coin" or "name". `?` or a number that's too large
+  counts none.
 - The score has a line for each of us, in the order named. It lists the commonest slip first, and
   ties from the lightest mask up, then coin, then name. With no slips, that part is left out.
 - A round is scored once the reader has answered, so stopping during its tracing keeps its marks and
