@@ -1,7 +1,12 @@
 # Notes
 
 ## Open questions
-None.
+- Should `b` or `bl` mean a color? The ticket for short names allows any word down to its first
+  letter, but black and blue both start that way. Taking `bc` as either cat would mark someone who
+  meant the other on an answer that they didn't give, against rules 5 and 11. So for now neither is
+  understood: those two colors need `bla` and `blu`, and their 16 secrets have no initials. That's
+  so even on a tray too small for blue, where a blue name is still an answer, and a wrong one. To
+  give all 64 secrets initials, one of the two would need another letter or another name.
 
 ## Rules that must always hold
 1. Whatever the tray and the secret, exactly one coin is turned, even if the tray already spelled
@@ -21,6 +26,9 @@ None.
    the secret or the coin, except by the tray that was really left.
 10. In a rehearsal, each of us is marked on the tray that we saw, and is never blamed for the
     other's slip.
+11. An answer given by a short name gets the same marking, working and score as if I had typed it in
+    full.
+12. A name that's typed in full always means its own secret.
 
 ## Other rules
 - Lessons and practice ask for the working one step at a time. Each step is put right before the
@@ -36,6 +44,11 @@ None.
   for the tray is a wrong answer, and so is "none" for the coin, except when a rehearsal asks for
   the coin. One of 2^63 or more isn't understood.
 - In a round, the reader has to give the secret's name, and not its number.
+- Wherever a secret's name is typed, either word may be cut short at the end, so long as only one
+  color or animal starts that way. The color comes first, and both parts are needed. Names are
+  always printed in full.
+- Only the two initials may be run together. Two letters alone are always taken as initials, so
+  `re`, `ye` and `wh` are red eel, yellow eel and white hare, and not a color with no animal.
 - A lesson is passed by four right rounds: reading and turning with the masks counted one by one,
   and then both without. A missed round is dealt again, and never on the tray that was missed.
 - The end of input stops a session as `q` does, with exit code 0. An unfinished round isn't scored.
