@@ -1181,3 +1181,23 @@ test "every kind of slip is traced and scored, in both roles on every size of tr
   coins = each(2, 4, 8, 16, 32, 64)
   with_tool(() => partners.rehearse(coins, 1, plans))
 }
+
+test "a name that could be black or blue is asked for again, whichever is right" with scenarios {
+  // These rounds' secrets are black eel, on a tray that's too small for blue, and blue ant.
+  (command, replies, animal, name) = each(
+    ("practice --role read --coins 8 --seed 1", "4\n", "eel", "bla e"),
+    ("rehearse Ann Bob --seed 3", "\n56\n\n", "ant", "blu a"),
+  )
+
+  with_tool(() => {
+    screen = output_of("{command} --rounds 1", "{replies}b {animal}\nbl {animal}\n{name}\n")
+    expect screen.count("Type a color and an animal") == 2
+    expect screen.contains("You got 1 of 1") or screen.contains("You passed 1 of 1")
+  })
+}
+
+test "turn refuses a name that could be black or blue, on any tray" with scenarios {
+  with_tool(() => {
+    expect_refused("turn {each("TTHHTHTT", "0x2c")} {each("b-c", "bl-cat")}", "SECRET has to be")
+  })
+}

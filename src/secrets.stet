@@ -11,11 +11,23 @@ pub fn animal(secret: Number) -> Str { animals[secret % 8] }
 
 pub fn name(secret: Number) -> Text { "{color(secret)} {animal(secret)}" }
 
-// Ignores case, and takes a hyphen for a space, so that a name needs no quotes in a shell.
+// Either word may be cut short. Ignores case, and takes a hyphen for a space, so that a name needs
+// no quotes in a shell.
 pub fn from_name(text: Str) -> Number? {
   plain = text.lower_ascii().replace("-", " ")
   [color_word, animal_word] = plain.words().list() else return none
-  8 * (try colors.find(color_word)) + (try animals.find(animal_word))
+  from_parts(color_word, animal_word)
+}
+
+fn from_parts(color_part: [u8], animal_part: [u8]) -> Number? {
+  8 * (try find_by_start(colors, color_part)) + (try find_by_start(animals, animal_part))
+}
+
+// Returns none unless just one word starts this way. "b" and "bl" could be black or blue, and a
+// guess would mark someone on an answer that they didn't give.
+fn find_by_start(words: [Str; 8], start: [u8]) -> Int? {
+  if words.count(word => word.starts_with(start)) > 1 { return none }
+  words.find_where(word => word.starts_with(start))
 }
 
 pub fn from_name_or_number(text: Str) -> Number? {

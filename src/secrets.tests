@@ -12,6 +12,26 @@ test "case, hyphens and extra spaces don't matter" {
   expect from_name(each("Green Cat", "green-cat", "  GREEN   cat ")) == 34
 }
 
+test "either word may be cut short" {
+  expect from_name(each("gre cat", "green c", "g c", "G-Ca")) == 34
+}
+
+test "every cut of a name is its own secret, unless it could be black or blue" {
+  secret = each(0..64)
+  for color_size in 1..=color(secret).size {
+    for animal_size in 1..=animal(secret).size {
+      color_part = color(secret)[..color_size]
+      found = from_name("{color_part} {animal(secret)[..animal_size]}")
+      if color_part is "b" | "bl" { expect found is none } else { expect found == secret }
+    }
+  }
+}
+
+test "a short name needs both parts in order, with no wrong or extra letter" {
+  text = each("g", "green", "g-", "-c", "-", "c g", "g c c", "grn cat", "green cats", "reen at")
+  expect from_name(text) is none
+}
+
 test "anything else isn't a secret" {
   text = each("", "cat", "cat green", "pink cat", "green cat cat", "64", "-1", "-green-cat-x")
   expect from_name_or_number(text) is none
