@@ -1198,6 +1198,268 @@ test "a name that could be black or blue is asked for again, whichever is right"
 
 test "turn refuses a name that could be black or blue, on any tray" with scenarios {
   with_tool(() => {
-    expect_refused("turn {each("TTHHTHTT", "0x2c")} {each("b-c", "bl-cat")}", "SECRET has to be")
+    expect_refused("turn {each("TTHHTHTT", "0x2c")} {each("bc", "b-c", "bl-cat")}", "SECRET has to")
+  })
+}
+
+test "practice marks a right short name right" with scenarios {
+  with_tool(() => {
+    replies = "33\ngb\n25\nye bear\n9\nred b\n24\nY-An\n"
+    expect output_of("practice --role read --rounds 4 --seed 1", replies) == """
+      ● is heads and ○ is tails. A coin's number is its row's plus its column's.
+      Type ? to be shown a step, or q to stop.
+
+      Round 1 of 4
+      Your partner has turned a coin. You walk in and see:
+
+            0 1 2 3 4 5 6 7
+         0  ● ○ ● ○ ○ ○ ● ●
+         8  ○ ○ ○ ○ ● ○ ○ ○
+        16  ● ● ○ ○ ○ ○ ● ●
+        24  ● ● ● ● ○ ○ ○ ○
+        32  ● ○ ● ● ○ ● ● ○
+        40  ● ● ● ● ○ ● ○ ●
+        48  ○ ● ○ ○ ● ● ● ●
+        56  ● ● ○ ○ ● ● ○ ●
+
+      What number does the tray spell? Right.
+
+      What is the secret called? Right.
+
+      Round 2 of 4
+      Your partner has turned a coin. You walk in and see:
+
+            0 1 2 3 4 5 6 7
+         0  ○ ○ ● ○ ● ○ ○ ○
+         8  ● ○ ● ○ ○ ○ ● ○
+        16  ○ ● ○ ● ○ ● ○ ○
+        24  ○ ○ ○ ● ○ ○ ○ ○
+        32  ○ ● ● ○ ● ○ ● ○
+        40  ● ● ● ○ ● ○ ○ ●
+        48  ○ ○ ○ ● ● ● ● ●
+        56  ○ ● ○ ○ ● ○ ○ ○
+
+      What number does the tray spell? Right.
+
+      What is the secret called? Right.
+
+      Round 3 of 4
+      Your partner has turned a coin. You walk in and see:
+
+            0 1 2 3 4 5 6 7
+         0  ● ● ○ ○ ● ● ● ○
+         8  ○ ● ● ○ ● ● ○ ○
+        16  ● ● ○ ○ ○ ● ○ ○
+        24  ○ ● ○ ● ● ○ ○ ●
+        32  ○ ● ○ ○ ○ ● ● ●
+        40  ○ ○ ● ● ○ ○ ● ○
+        48  ○ ● ○ ● ● ● ● ○
+        56  ○ ● ○ ○ ● ● ○ ●
+
+      What number does the tray spell? Right.
+
+      What is the secret called? Right.
+
+      Round 4 of 4
+      Your partner has turned a coin. You walk in and see:
+
+            0 1 2 3 4 5 6 7
+         0  ○ ● ● ○ ○ ● ● ●
+         8  ○ ○ ○ ○ ● ○ ○ ○
+        16  ● ○ ● ○ ● ● ● ●
+        24  ● ○ ● ● ○ ● ○ ●
+        32  ● ● ● ● ○ ● ● ●
+        40  ○ ○ ● ○ ○ ○ ○ ○
+        48  ○ ○ ○ ○ ● ● ○ ○
+        56  ○ ● ○ ○ ● ○ ○ ○
+
+      What number does the tray spell? Right.
+
+      What is the secret called? Right.
+
+      You got 4 of 4 rounds right.
+
+      """
+  })
+}
+
+test "what isn't a short name is asked for again, and costs nothing" with scenarios {
+  with_tool(() => {
+    replies = "34\ng\ngreen\ngcat\ngreencat\ncg\ngrn cat\ngreen cats\ng c\n"
+    expect output_of("practice --role read --rounds 1 --seed 28", replies) == """
+      ● is heads and ○ is tails. A coin's number is its row's plus its column's.
+      Type ? to be shown a step, or q to stop.
+
+      Round 1 of 1
+      Your partner has turned a coin. You walk in and see:
+
+            0 1 2 3 4 5 6 7
+         0  ● ○ ● ● ○ ● ● ○
+         8  ● ○ ○ ○ ○ ○ ○ ●
+        16  ● ○ ● ○ ○ ● ○ ●
+        24  ● ● ○ ○ ○ ● ○ ○
+        32  ○ ● ○ ○ ○ ● ○ ●
+        40  ● ● ● ○ ○ ○ ○ ○
+        48  ● ○ ○ ○ ○ ○ ○ ○
+        56  ● ○ ● ○ ● ● ○ ○
+
+      What number does the tray spell? Right.
+
+      What is the secret called? Type a color and an animal, ? to be shown, or q to stop.
+
+      What is the secret called? Type a color and an animal, ? to be shown, or q to stop.
+
+      What is the secret called? Type a color and an animal, ? to be shown, or q to stop.
+
+      What is the secret called? Type a color and an animal, ? to be shown, or q to stop.
+
+      What is the secret called? Type a color and an animal, ? to be shown, or q to stop.
+
+      What is the secret called? Type a color and an animal, ? to be shown, or q to stop.
+
+      What is the secret called? Type a color and an animal, ? to be shown, or q to stop.
+
+      What is the secret called? Right.
+
+      You got 1 of 1 round right.
+
+      """
+  })
+}
+
+test "a short name for the wrong secret is corrected" with scenarios {
+  with_tool(() => {
+    replies = "7\n6\n7\n7\n6\n13\npg\n"
+    expect output_of("practice --role read --coins 32 --rounds 1 --seed 10 --guided", replies)
+      == """
+        ● is heads and ○ is tails. A coin's number is its row's plus its column's.
+        Type ? to be shown a step, or q to stop.
+
+        Round 1 of 1
+        Your partner has turned a coin. You walk in and see:
+
+              0 1 2 3 4 5 6 7
+           0  ● ○ ● ● ● ● ● ○
+           8  ● ○ ○ ● ○ ● ○ ○
+          16  ● ○ ○ ○ ○ ● ○ ○
+          24  ● ○ ○ ● ○ ● ● ○
+
+        How many heads are under mask 1? Right.
+
+        How many heads are under mask 2? Right.
+
+        How many heads are under mask 4? Right.
+
+        How many heads are under mask 8? Right.
+
+        How many heads are under mask 16? Right.
+
+        What number does the tray spell? Right.
+
+        What is the secret called? No, that is secret 54. Secret 13 is red fox: red is 8, and fox adds 5.
+
+        You got 0 of 1 round right.
+
+        """
+  })
+}
+
+test "a rehearsal's verdict repeats a short name in full" with scenarios {
+  with_tool(() => {
+    replies = "\n5\n\nRC\n\n3\n\nwh ha\n8\n"
+    expect output_of("rehearse Ann Bob --coins 16 --rounds 2 --seed 3", replies) == """
+      {rehearsal_opening}
+
+      Round 1 of 2: Ann turns, and Bob reads.
+
+      Ann, press Enter when Bob has looked away. The audience whispers "red cat", and lays out:
+
+            0 1 2 3 4 5 6 7
+         0  ○ ○ ○ ○ ○ ○ ● ●
+         8  ○ ○ ● ● ○ ○ ○ ●
+
+      Which coin do you turn? {wipe}
+      Bob, press Enter to walk in. Your partner has turned a coin. You walk in and see:
+
+            0 1 2 3 4 5 6 7
+         0  ○ ○ ○ ○ ○ ● ● ●
+         8  ○ ○ ● ● ○ ○ ○ ●
+
+      What is the secret called?{" "}
+      The audience whispered "red cat".
+      Ann turned coin 5 in 0 s, and Bob said "red cat" in 0 s.
+      The secret was passed.
+
+      Round 2 of 2: Bob turns, and Ann reads.
+
+      Bob, press Enter when Ann has looked away. The audience whispers "red ant", and lays out:
+
+            0 1 2 3 4 5 6 7
+         0  ● ○ ○ ○ ● ○ ● ○
+         8  ● ○ ● ● ● ● ● ●
+
+      Which coin do you turn? {wipe}
+      Ann, press Enter to walk in. Your partner has turned a coin. You walk in and see:
+
+            0 1 2 3 4 5 6 7
+         0  ● ○ ○ ● ● ○ ● ○
+         8  ● ○ ● ● ● ● ● ●
+
+      What is the secret called?{" "}
+      The audience whispered "red ant".
+      Bob turned coin 3 in 0 s, and Ann said "white hare" in 0 s.
+      The secret was lost: Bob turned the right coin, and Ann slipped.
+
+      Ann, what number did you make the tray? Right.
+
+      No, that is secret 63. Secret 8 is red ant: red is 8, and ant adds 0.
+
+      You passed 1 of 2 secrets.
+      Ann: 1 of 1 turned right, 0 of 1 read right. Slips: name (1).
+      Bob: 1 of 1 turned right, 1 of 1 read right.
+
+      """
+  })
+}
+
+test "turn takes a short name, and prints it in full" with scenarios {
+  with_tool(() => {
+    expect output_of("turn TTHHTHTT/HTTTTTHT rd") == """
+            0 1 2 3 4 5 6 7
+         0  ○ ○ ● ● ○ ● ○ ○
+         8  ● ○ ○ ○ ○ ○ ● ○
+
+            mask 1              mask 2              mask 4
+            0 1 2 3 4 5 6 7     0 1 2 3 4 5 6 7     0 1 2 3 4 5 6 7
+         0  · ○ · ● · ● · ○     · · ● ● · · ○ ○     · · · · ○ ● ○ ○
+         8  · ○ · ○ · ○ · ○     · · ○ ○ · · ● ○     · · · · ○ ○ ● ○
+            2 heads: even       3 heads: odd        2 heads: even
+
+            mask 8
+            0 1 2 3 4 5 6 7
+         0  · · · · · · · ·
+         8  ● ○ ○ ○ ○ ○ ● ○
+            2 heads: even
+
+      Only mask 2 is odd, so the tray spells 2.
+
+      To pass red dog, which is secret 11, put a 1 wherever the two differ:
+
+                    8  4  2  1
+            tray    0  0  1  0  = 2
+            secret  1  0  1  1  = 11
+            coin    1  0  0  1  = 9
+
+      Turn coin 9, which leaves:
+      TTHHTHTT/HHTTTTHT
+
+      """
+  })
+}
+
+test "turn refuses a short name that's too large for the tray, or that isn't one" with scenarios {
+  with_tool(() => {
+    expect_refused("turn TTHHTHTT r-a", "8 coins can only pass secrets 0 to 7")
+    expect_refused("turn 0x2c gx", "SECRET has to be a name")
   })
 }

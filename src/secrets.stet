@@ -11,12 +11,16 @@ pub fn animal(secret: Number) -> Str { animals[secret % 8] }
 
 pub fn name(secret: Number) -> Text { "{color(secret)} {animal(secret)}" }
 
-// Either word may be cut short. Ignores case, and takes a hyphen for a space, so that a name needs
-// no quotes in a shell.
+// Either word may be cut short, and the two initials may be run together. Ignores case, and takes a
+// hyphen for a space, so that a name needs no quotes in a shell.
 pub fn from_name(text: Str) -> Number? {
   plain = text.lower_ascii().replace("-", " ")
-  [color_word, animal_word] = plain.words().list() else return none
-  from_parts(color_word, animal_word)
+  match plain.words().list() {
+    [color_word, animal_word] => from_parts(color_word, animal_word)
+    // These are split as bytes, since the two may be one character, such as é.
+    [initials] if initials.size == 2 => from_parts(initials.bytes[..1], initials.bytes[1..])
+    else => none
+  }
 }
 
 fn from_parts(color_part: [u8], animal_part: [u8]) -> Number? {

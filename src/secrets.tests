@@ -32,6 +32,26 @@ test "a short name needs both parts in order, with no wrong or extra letter" {
   expect from_name(text) is none
 }
 
+test "the initials may be run together, and nothing else may" {
+  expect from_name(each("gc", "GC", " gC ")) == 34
+  expect from_name(each("gcat", "greenc", "greencat", "gca", "grc", "cg", "gc c", "é")) is none
+}
+
+test "two letters are a secret just if they're its initials, and no other's" {
+  for first in "abcdefghijklmnopqrstuvwxyz".chars {
+    for second in "abcdefghijklmnopqrstuvwxyz".chars {
+      row = "-royg-pw".char_list().find(first)
+      column = "abcdefgh".char_list().find(second)
+      found = from_name("{first}{second}")
+      if row is some(eights) and column is some(ones) {
+        expect found == 8 * eights + ones
+      } else {
+        expect found is none
+      }
+    }
+  }
+}
+
 test "anything else isn't a secret" {
   text = each("", "cat", "cat green", "pink cat", "green cat cat", "64", "-1", "-green-cat-x")
   expect from_name_or_number(text) is none
