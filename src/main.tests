@@ -1463,3 +1463,57 @@ test "turn refuses a short name that's too large for the tray, or that isn't one
     expect_refused("turn 0x2c gx", "SECRET has to be a name")
   })
 }
+
+// Which short form of a name is typed.
+data Shortening { color_cut: u8, animal_cut: u8, is_hyphenated: Bool, is_upper: Bool }
+
+fn Shortening.apply(self, name: Str) -> Text {
+  [color, animal] = name.words().list() else panic("not a name")
+  shortest = if color is "black" | "blue" { 3 } else { 1 }
+  color_part = color.first_bytes(shortest + Int(@color_cut) % 6)
+  animal_part = animal.first_bytes(1 + Int(@animal_cut) % 4)
+  are_initials = color_part.size == 1 and animal_part.size == 1
+  between = if @is_hyphenated { "-" } else if are_initials { "" } else { " " }
+  short = "{color_part}{between}{animal_part}"
+  if @is_upper { short.upper_ascii() } else { short }
+}
+
+// Answers right, except that the first name is this secret's. `typing` says how each name is typed.
+fn sit_naming(arguments: Str, first: Int, typing: fn(Str) -> Text) -> Text {
+  var named = 0
+  pupil.sit_through(arguments, (_, answer) => {
+    if not answer.contains(" ") { return answer }
+    named += 1
+    if named == 1 { typing(pupil.name_of(first)) } else { typing(answer) }
+  })
+}
+
+test "a lesson or a practice prints the same for short names as for full ones" (
+  seed: u64,
+  first: u8,
+  shortening: Shortening,
+) with scenarios {
+  command = each("learn --lesson 6", "practice --rounds 4 --coins {2 << Int(seed % 6)}")
+  arguments = "{command} --seed {seed}"
+  with_tool(() => {
+    in_full = sit_naming(arguments, first % 64, name => name)
+    expect sit_naming(arguments, first % 64, name => shortening.apply(name)) == in_full
+  })
+}
+
+test "a rehearsal or turn prints the same for a short name as for the full one" (
+  seed: u64,
+  secret: u8,
+  shortening: Shortening,
+) with scenarios {
+  coins = each(2, 16, 64)
+  name = pupil.name_of(secret % 64)
+  short = shortening.apply(name)
+  rehearse = "rehearse Ann Bob --rounds 1 --coins {coins} --seed {seed}"
+  turn = "turn {letters(coins, seed)}"
+  with_tool(() => {
+    expect output_of(rehearse, "\n0\n\n{short}\n0\n0\n")
+      == output_of(rehearse, "\n0\n\n{name}\n0\n0\n")
+    expect run_command("{turn} '{short}'") == run_command("{turn} '{name}'")
+  })
+}

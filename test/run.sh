@@ -62,3 +62,9 @@ yes "$(printf '\n0\n\nblack ant\n?\n?')" | head -n 12000 > replies
 "$PROGRAM" rehearse Ann Bob --rounds 2000 --seed 1 < replies > out
 [ "$(grep -c '^The audience whispered' out)" -eq 2000 ]
 grep -E '^Bob: [0-9]+ of 1000 turned right, [0-9]+ of 1000 read right\.$' out
+
+# About the longest secret that can be passed is refused, though it starts as a name does.
+code=0
+"$PROGRAM" turn 0x2c "g-$(yes cat | head -n 40000 | tr -d '\n')" > out 2> err || code=$?
+[ "$code" -eq 2 ]
+grep -F 'SECRET has to be a name' err
