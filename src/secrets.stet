@@ -23,7 +23,34 @@ pub fn from_name(text: Str) -> Number? {
   }
 }
 
+spec fn could_mean(color_part: [u8], animal_part: [u8], secret: Number) -> Bool {
+  color(secret).starts_with(color_part) and animal(secret).starts_with(animal_part)
+}
+
 fn from_parts(color_part: [u8], animal_part: [u8]) -> Number? {
+  // However a name is cut short, it's never taken for another secret's.
+  claim if result is some(found) {
+    every secret: Number {
+      could_mean(color_part, animal_part, secret) == (secret == found)
+    }
+  }
+
+  // It's only refused if it could be another's too.
+  claim every secret: Number {
+    if result is none and could_mean(color_part, animal_part, secret) {
+      any other: Number {
+        other != secret and could_mean(color_part, animal_part, other)
+      }
+    }
+  }
+
+  // A name in full always means its own secret.
+  claim every secret: Number {
+    if color_part == color(secret).bytes and animal_part == animal(secret).bytes {
+      result == secret
+    }
+  }
+
   8 * (try find_by_start(colors, color_part)) + (try find_by_start(animals, animal_part))
 }
 
