@@ -120,14 +120,15 @@ pub fn Question.prompt(self) -> Text {
 
 pub fn is_quit(line: Str) -> Bool { line.trim().lower_ascii() is "q" | "quit" }
 
-pub type Reply = answer(Int) | no_coin | show_me | unclear
+pub type Reply = answer(Int) | no_coin | show_me
 
-// A number that's too large for the tray is still an answer, since it shows a slip in the working.
-pub fn Question.parse_reply(self, line: Str) -> Reply {
+// Returns none if the line isn't understood. A number that's too large for the tray is still an
+// answer, since it shows a slip in the working.
+pub fn Question.parse_reply(self, line: Str) -> Reply? {
   text = line.trim().lower_ascii()
   if text == "?" { return :show_me }
   if text == "none" and self is :coin { return :no_coin }
 
   answer: Int? = if self is :name { secrets.from_name(text) } else { text.parse_digits(10) }
-  if answer is some(number) { :answer(number) } else { :unclear }
+  :answer(try answer)
 }

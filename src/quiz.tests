@@ -110,8 +110,8 @@ test "replies" {
   expect Question.coin.parse_reply(" 70 ") == :answer(70)
   expect Question.coin.parse_reply("None") == :no_coin
   expect Question.name.parse_reply("Green cat") == :answer(34)
-  expect Question.name.parse_reply("34") == :unclear
-  expect Question.number.parse_reply(each("", "-1", "none", "red ant", "9".repeat(30))) == :unclear
+  expect Question.name.parse_reply("34") is none
+  expect Question.number.parse_reply(each("", "-1", "none", "red ant", "9".repeat(30))) is none
   expect is_quit(each("q", " QUIT")) and not is_quit("")
   expect Question.number.parse_reply("?") == :show_me
 }

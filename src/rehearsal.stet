@@ -126,7 +126,7 @@ fn scene(round: Round) -> Text {
 
 // Only a coin that's on the tray can be turned, but any secret can be named.
 fn parse_answer(round: Round, line: Str) -> Number? {
-  :answer(answer) = round.last_step().parse_reply(line) else return none
+  some(:answer(answer)) = round.last_step().parse_reply(line) else return none
   if round.role == :turn and answer >= round.tray.coins { none } else { Number.of(answer) }
 }
 
@@ -181,27 +181,33 @@ fn review(
 fn trace_slip(edit terminal: Session, name: Str, part: Part) -> Marking {
   proved require not part.is_right()
 
-  // The number is asked for as in an unguided round, on the tray that this conjuror saw.
-  claim before Session.ask(_, asked, question, is_guided, _) {
-    asked == part.round and question == :number and not is_guided
+  // Their reply is marked as in an unguided round, on the tray that they saw.
+  claim before session.mark(marked, question, reply, is_guided) {
+    marked == part.round
+      and question == :number
+      and not is_guided
+      and last Session.take_reply(_, :number, _) returned some(given)
+      and given == reply
   }
 
-  claim if succeeds {
-    last Session.ask(_, _, _, _, _) returned marking and marking == result
+  claim if succeeds { (result == :stopped) == (Session.prompt(_, _) returned none) }
+  claim if succeeds and result != :stopped {
+    last session.mark(_, _, _, _) returned marking and marking == result
   }
 
   // The coin or the name is only blamed after a right number.
   claim before feedback.correction(_, question, _, _) {
-    question == :number or last Session.ask(_, _, _, _, _) returned :right
+    question == :number or last session.mark(_, _, _, _) returned :right
   }
 
   round = part.round
-  wording = "{name}, what number did you make the tray?"
-  number = terminal.ask(round, :number, is_guided: false, wording: wording)
-  working = match number {
-    :right => feedback.correction(round, round.last_step(), part.answer, is_guided: false)
-    :missed(_) => feedback.solution(round, round.last_step())
-    :stopped => return number
+  reply =
+    terminal.take_reply(:number, "{name}, what number did you make the tray?") else return :stopped
+  number = session.mark(round, :number, reply, is_guided: false)
+  working = if number == :right {
+    feedback.correction(round, round.last_step(), part.answer, is_guided: false)
+  } else {
+    feedback.solution(round, round.last_step())
   }
 
   Console.print("\n{working}")

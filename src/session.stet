@@ -3,7 +3,7 @@ import io
 import random
 import ./drawing
 import ./feedback
-import ./quiz { Question, Role, Round }
+import ./quiz { Question, Reply, Role, Round }
 import ./secrets
 import ./tray { CoinCount }
 
@@ -29,14 +29,14 @@ pub fn Session.deal_again(edit self, missed: Round) -> Round { quiz.deal_again(e
 
 pub fn Session.play(edit self, round: Round, is_guided: Bool) -> Outcome {
   // A round is right just if each of its questions was asked once, and answered right.
-  claim before Session.ask(_, played, question, guided, _) {
+  claim before Session.ask(_, played, question, guided) {
     played == round
       and guided == is_guided
       and round.questions(is_guided).get(Session.ask.calls.size) == question
   }
 
   claim if succeeds {
-    (result == :right) == every Session.ask(_, _, _, _, _) returned marking { marking == :right }
+    (result == :right) == every Session.ask(_, _, _, _) returned marking { marking == :right }
   }
 
   claim if succeeds and result == :right {
@@ -47,7 +47,7 @@ pub fn Session.play(edit self, round: Round, is_guided: Bool) -> Outcome {
   // unless the learner asks to be shown.
   claim before drawing.under_masks(_, masks) {
     not is_guided
-      or (last Question.parse_reply(asked, _) returned reply and match reply {
+      or (last Question.parse_reply(asked, _) returned some(reply) and match reply {
         :show_me => true
         :answer(answer) =>
           asked is :count(mask) and masks == [mask] and not round.is_right(asked, answer)
@@ -58,7 +58,7 @@ pub fn Session.play(edit self, round: Round, is_guided: Bool) -> Outcome {
   Console.print("{scene(round)}\n\n{drawing.whole(round.tray)}")
   var outcome = Outcome.right
   for question in round.questions(is_guided) {
-    match @ask(round, question, is_guided, question.prompt()) {
+    match @ask(round, question, is_guided) {
       :right => {}
       :missed(_) => outcome = :missed
       :stopped => return :stopped
@@ -76,71 +76,84 @@ fn scene(round: Round) -> Text {
   }
 }
 
-// The learner's latest reply was the right answer.
-spec fn was_answered_right(round: Round, question: Question) -> Bool {
-  last Question.parse_reply(_, _) returned :answer(answer) and round.is_right(question, answer)
-}
+fn Session.ask(edit self, round: Round, question: Question, is_guided: Bool) -> Marking {
+  // The learner's reply to this question is marked, unless they stop.
+  claim before mark(marked, step, reply, guided) {
+    marked == round
+      and step == question
+      and guided == is_guided
+      and last Session.take_reply(_, question, _) returned some(given)
+      and given == reply
+  }
 
-pub fn Session.ask(
-  edit self,
-  round: Round,
-  question: Question,
-  is_guided: Bool,
-  wording: Str,
-) -> Marking {
-  // Only a reply that's understood, or the learner stopping, ends a step.
   claim if succeeds { (result == :stopped) == (Session.prompt(_, _) returned none) }
   claim if succeeds and result != :stopped {
-    last Question.parse_reply(_, _) returned reply and reply != :unclear
+    last mark(_, _, _, _) returned marking and marking == result
   }
 
-  // The learner is told "Right." just for a right answer, and is corrected for a wrong one.
-  claim if succeeds { (result == :right) == was_answered_right(round, question) }
+  // Nothing else on the screen says "Right."
   claim before Console.print(line) { (line == "Right.") == was_answered_right(round, question) }
-  claim if succeeds and result == :right { Console.print("Right.") called }
-  claim before feedback.correction(corrected, asked, answer, guided) {
-    corrected == round
-      and guided == is_guided
-      and asked == question
-      and last Question.parse_reply(_, _) returned reply
-      and reply == :answer(answer)
+
+  reply = @take_reply(question, question.prompt()) else return :stopped
+  mark(round, question, reply, is_guided)
+}
+
+// The learner's latest reply was the right answer.
+spec fn was_answered_right(round: Round, question: Question) -> Bool {
+  last Question.parse_reply(_, _) returned some(:answer(answer))
+    and round.is_right(question, answer)
+}
+
+// Asks until a reply is understood, and makes no comment on it. Returns none if the learner
+// stopped.
+pub fn Session.take_reply(edit self, question: Question, wording: Str) -> Reply? {
+  // Only a reply that's understood, or the learner stopping, ends a step.
+  claim if succeeds { (result is none) == (Session.prompt(_, _) returned none) }
+  claim if succeeds and result is not none {
+    last Question.parse_reply(_, _) returned reply and reply == result
   }
 
-  claim after Question.parse_reply(_, _) returned :answer(answer) {
-    round.is_right(question, answer) or feedback.correction called
-  }
-
-  claim after feedback.correction(_, _, _, _) returned text { Console.print(text) called }
-
-  // A miss has the answer that was given, if there was one.
-  claim if succeeds and result is :missed(given) {
-    last Question.parse_reply(_, _) returned reply and match reply {
-      :answer(answer) => given == answer
-      else => given is none
-    }
-  }
-
-  // What's marked is what was typed.
+  // The reply is what was typed.
   claim before Question.parse_reply(asked, line) {
     asked == question and last Session.prompt(_, _) returned some(typed) and typed == line
   }
 
   loop {
-    line = @prompt(wording) else return :stopped
-    match question.parse_reply(line) {
-      :answer(answer) if round.is_right(question, answer) => {
-        Console.print("Right.")
-        return :right
-      }
-      :answer(answer) =>
-        return miss(feedback.correction(round, question, answer, is_guided), answer)
-      :no_coin => return miss(feedback.no_coin_turned(round))
-      :show_me => return miss("\n{feedback.solution(round, question)}")
-      :unclear => {
-        wanted = if question is :name { "a color and an animal" } else { "a number" }
-        Console.print("Type {wanted}, ? to be shown, or q to stop.")
-      }
+    line = try @prompt(wording)
+    if question.parse_reply(line) is some(reply) { return reply }
+
+    wanted = if question is :name { "a color and an animal" } else { "a number" }
+    Console.print("Type {wanted}, ? to be shown, or q to stop.")
+  }
+}
+
+// Tells the learner that a reply is right, or else shows them the working.
+pub fn mark(round: Round, question: Question, reply: Reply, is_guided: Bool) -> Marking {
+  // The learner is told "Right." just for a right answer, and is corrected for a wrong one.
+  spec is_right = reply is :answer(answer) and round.is_right(question, answer)
+  claim (result == :right) == is_right
+  claim before Console.print(line) { (line == "Right.") == is_right }
+  claim if is_right { Console.print("Right.") called }
+  claim before feedback.correction(corrected, asked, answer, guided) {
+    corrected == round and guided == is_guided and asked == question and reply == :answer(answer)
+  }
+
+  claim if reply is :answer(_) and not is_right { feedback.correction called }
+  claim after feedback.correction(_, _, _, _) returned text { Console.print(text) called }
+
+  // A miss has the answer that was given, if there was one.
+  claim if not is_right {
+    result == if reply is :answer(answer) { :missed(answer) } else { :missed(none) }
+  }
+
+  match reply {
+    :answer(answer) if round.is_right(question, answer) => {
+      Console.print("Right.")
+      :right
     }
+    :answer(answer) => miss(feedback.correction(round, question, answer, is_guided), answer)
+    :no_coin => miss(feedback.no_coin_turned(round))
+    :show_me => miss("\n{feedback.solution(round, question)}")
   }
 }
 
