@@ -164,6 +164,25 @@ fn review(
     last trace_slip(_, _, traced) returned marking and traced == part and marking == number
   }
 
+  // One conjuror's working can give away the other's number. So while a number is still owed, the
+  // screen gets just the verdict, the questions and fixed words.
+  claim before Console.print(line) {
+    if is_number_owed(names, performance) {
+      line == "\n{performance.report(names)}"
+        or line == "Type a number, ? to be shown, or q to stop."
+        or line == ""
+    }
+  }
+
+  claim before Stdout.write(bytes) {
+    any name in names {
+      bytes == "\n{name}, what number did you make the tray? ".bytes
+    }
+  }
+
+  claim never uses Log
+  claim never uses Stdout except [Stdout.write, Console.print]
+
   score.add(performance)
   Console.print("\n{performance.report(names)}")
   for part in [performance.turn, performance.reading] {
@@ -174,6 +193,17 @@ fn review(
   }
 
   true
+}
+
+// Someone who slipped has yet to answer for their number, and nobody has stopped.
+spec fn is_number_owed(names: Names, performance: Performance) -> Bool {
+  not Session.prompt(_, _) returned none
+    and not ((performance.was_turned_right() or has_given_number(names[performance.turn.conjuror]))
+      and (performance.was_read_right() or has_given_number(names[performance.reading.conjuror])))
+}
+
+spec fn has_given_number(name: Str) -> Bool {
+  Session.take_reply(_, :number, "{name}, what number did you make the tray?") returned some(_)
 }
 
 // A coin or a name alone can't show which step failed, so this asks for the number before it, and
