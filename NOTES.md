@@ -29,6 +29,8 @@
 11. An answer given by a short name gets the same marking, working and score as if I had typed it in
     full.
 12. A name that's typed in full always means its own secret.
+13. In a rehearsal, no working or correction appears until each of us who slipped has answered for
+    their number, or we've stopped.
 
 ## Other rules
 - Lessons and practice ask for the working one step at a time. Each step is put right before the
@@ -80,10 +82,12 @@
   reply is treated as in an unguided round. A right number is followed by the correction of their
   coin or name, and any other reply by just the working that `?` shows for it. The reader's working
   is for the secret that their tray spelled. Tracing never changes the verdict.
+- If we both slipped, we're both asked first, with no comment. Each reply's working then follows,
+  the turner's first, under a line such as "Ann's working:". One slip alone gets no such line.
 - In tracing, a wrong number that the tray could spell counts one slip against each mask that it has
   wrong, and a right one counts one against "coin" or "name". `?` or a number that's too large
   counts none.
 - The score has a line for each of us, in the order named. It lists the commonest slip first, and
   ties from the lightest mask up, then coin, then name. With no slips, that part is left out.
-- A round is scored once the reader has answered, so stopping during its tracing keeps its marks and
-  any slips that have been traced.
+- A round is scored once the reader has answered, so stopping during its tracing keeps its marks. If
+  the turner has given their number by then, its working is still printed and its slips counted.

@@ -793,6 +793,9 @@ test "? or a number that's too large is shown the working, and counts no slip" w
       The secret was lost: Zoë and The Great Al both slipped.
 
       Zoë, what number did you make the tray?{" "}
+      The Great Al, what number did you make the tray?{" "}
+      Zoë's working:
+
             mask 1              mask 2              mask 4
             0 1 2 3 4 5 6 7     0 1 2 3 4 5 6 7     0 1 2 3 4 5 6 7
          0  · ○ · ● · ● · ○     · · ○ ● · · ● ○     · · · · ○ ● ● ○
@@ -807,7 +810,8 @@ test "? or a number that's too large is shown the working, and counts no slip" w
 
       Put a 1 wherever the tray and the secret differ, and turn coin 4.
 
-      The Great Al, what number did you make the tray? No, 8 coins can only spell 0 to 7.
+      The Great Al's working:
+      No, 8 coins can only spell 0 to 7.
 
             mask 1              mask 2              mask 4
             0 1 2 3 4 5 6 7     0 1 2 3 4 5 6 7     0 1 2 3 4 5 6 7
@@ -985,7 +989,10 @@ test "two slips that cancel don't pass the secret, and both are traced" with sce
       Ann turned coin 5 in 0 s, and Bob said "black fox" in 0 s.
       Ann and Bob both slipped. The slips cancelled, so it doesn't count as passed.
 
-      Ann, what number did you make the tray? Right.
+      Ann, what number did you make the tray?{" "}
+      Bob, what number did you make the tray?{" "}
+      Ann's working:
+      Right.
 
       No, your partner would read black eel, which is secret 4.
       Your 5 goes wrong in column 1.
@@ -998,7 +1005,8 @@ test "two slips that cancel don't pass the secret, and both are traced" with sce
 
       Put a 1 wherever the tray and the secret differ, and turn coin 4.
 
-      Bob, what number did you make the tray? No, 5 goes wrong at mask 1.
+      Bob's working:
+      No, 5 goes wrong at mask 1.
 
             mask 1
             0 1 2 3 4 5 6 7
@@ -1075,6 +1083,57 @@ test "when both slipped, both give their number before either is shown any worki
       Bob: 0 of 0 turned right, 0 of 1 read right. Slips: mask 2 (1).
 
       """
+  })
+}
+
+test "stopping at the reader's number still shows and counts the turner's" with scenarios {
+  with_tool(() => {
+    replies = "\n3\n\nbla a\n3\neh\nq\n"
+    expect output_of("rehearse Ann Bob --coins 8 --rounds 2 --seed 2", replies).ends_with("""
+      The secret was lost: Ann and Bob both slipped.
+
+      Ann, what number did you make the tray?{" "}
+      Bob, what number did you make the tray? Type a number, ? to be shown, or q to stop.
+
+      Bob, what number did you make the tray?{" "}
+      Ann's working:
+      No, 3 goes wrong at mask 2.
+
+            mask 2
+            0 1 2 3 4 5 6 7
+         0  · · ● ○ · · ● ○
+            2 heads: even
+
+      Mask 2 is even, but you added its 2.
+      Only mask 1 is odd, so the tray spells 1.
+
+                    4  2  1
+            tray    0  0  1  = 1
+            secret  1  0  1  = 5
+            coin    1  0  0  = 4
+
+      Put a 1 wherever the tray and the secret differ, and turn coin 4.
+
+      You passed 0 of 1 secret.
+      Ann: 0 of 1 turned right, 0 of 0 read right. Slips: mask 2 (1).
+      Bob: 0 of 0 turned right, 0 of 1 read right.
+
+      """)
+  })
+}
+
+test "stopping at the turner's number asks the reader nothing, and shows no working"
+    with scenarios {
+  with_tool(() => {
+    expect output_of("rehearse Ann Bob --coins 8 --seed 2", "\n3\n\nbla a\nq\n0\n").ends_with("""
+      The secret was lost: Ann and Bob both slipped.
+
+      Ann, what number did you make the tray?{" "}
+      You passed 0 of 1 secret.
+      Ann: 0 of 1 turned right, 0 of 0 read right.
+      Bob: 0 of 0 turned right, 0 of 1 read right.
+
+      """)
   })
 }
 

@@ -63,14 +63,33 @@ fn play(
   reader.readings.push(named == spelled)
   expect verdict == expected_verdict(turner.name, reader.name, secret, spelled, named)
 
+  var for_turner = "", for_reader = ""
   if spelled != secret {
-    working = own_up(process, coins, spelled_by(laid_out), plan.turner_makes, "coin", edit turner)
-    expect working.contains("differ, and turn coin {right_coin}.\n")
+    for_turner =
+      own_up(process, coins, spelled_by(laid_out), plan.turner_makes, "coin", edit turner)
   }
 
   if named != spelled {
-    working = own_up(process, coins, spelled, plan.reader_makes, "name", edit reader)
-    expect working.contains("Secret {spelled} is {name_of(spelled)}: ")
+    for_reader = own_up(process, coins, spelled, plan.reader_makes, "name", edit reader)
+  }
+
+  // If both slipped, the turner's working waits for the reader's reply.
+  if spelled != secret and named != spelled {
+    expect for_turner == "\n{reader.name}, what number did you make the tray? "
+    (first, second) = for_reader.cut_text("\n{reader.name}'s working:\n")
+    for_turner =
+      first.strip_prefix("\n{turner.name}'s working:\n") else panic("the turner has no working")
+    for_reader = second else panic("the reader has no working")
+  }
+
+  if spelled != secret {
+    expect_traced(for_turner, plan.turner_makes, spelled_by(laid_out))
+    expect for_turner.contains("differ, and turn coin {right_coin}.\n")
+  }
+
+  if named != spelled {
+    expect_traced(for_reader, plan.reader_makes, spelled)
+    expect for_reader.contains("Secret {spelled} is {name_of(spelled)}: ")
   }
 
   spelled == secret and named == spelled
@@ -119,12 +138,14 @@ fn own_up(
     :shown => "?"
   }
 
-  // Just one step is blamed, or none for a conjuror who asks to be shown.
-  shown = reply(process, "{conjuror.name}, what number did you make the tray?", line)
+  reply(process, "{conjuror.name}, what number did you make the tray?", line)
+}
+
+// Just one step is blamed, or none for a conjuror who asks to be shown.
+fn expect_traced(shown: Str, making: Making, spelled: Int) {
   expect shown.starts_with("Right.\n\nNo, ") == (making == :right)
   expect shown.count("No, ") == Int(making != :shown)
   expect making == :right or shown.contains(" {spelled}.\n\n")
-  shown
 }
 
 fn line_of(conjuror: Conjuror) -> Text {

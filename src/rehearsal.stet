@@ -4,7 +4,7 @@ import ./act { Conjuror, Names, Part, Performance }
 import ./drawing
 import ./feedback
 import ./practice { RoundCount }
-import ./quiz { Round }
+import ./quiz { Reply, Round }
 import ./score { Score }
 import ./secrets
 import ./session { Marking, Session }
@@ -147,9 +147,9 @@ fn review(
   // The performance is scored once, even if they stop while it's traced.
   claim Score.add.calls.size <= 1 and Score.add(_, performance) called
 
-  // Only a conjuror who slipped is asked about it, by their own name and on their own tray.
-  claim before trace_slip(_, name, part) {
-    name == names[part.conjuror]
+  // Only a conjuror who slipped is asked about it, and by their own name.
+  claim before ask_number(_, named, part) {
+    named == names
       and ((part == performance.turn and not performance.was_turned_right())
         or (part == performance.reading and not performance.was_read_right()))
   }
@@ -159,9 +159,15 @@ fn review(
       and (performance.was_read_right() or trace_slip(part: performance.reading) called)
   }
 
-  // Slips are counted against whoever was just asked, by how their number was marked.
+  // Each is traced on their own reply, even if their partner then stops.
+  claim before trace_slip(part, reply) { ask_number(_, _, part) returned some(reply) }
+  claim if succeeds {
+    after ask_number(_, _, part) returned some(reply) { trace_slip(part, reply) called }
+  }
+
+  // Slips are counted against whoever was just traced, by how their number was marked.
   claim before Score.add_slips(_, part, number) {
-    last trace_slip(_, _, traced) returned marking and traced == part and marking == number
+    last trace_slip(traced, _) returned marking and traced == part and marking == number
   }
 
   // One conjuror's working can give away the other's number. So while a number is still owed, the
@@ -185,14 +191,19 @@ fn review(
 
   score.add(performance)
   Console.print("\n{performance.report(names)}")
-  for part in [performance.turn, performance.reading] {
-    if part.is_right() { continue }
-    number = trace_slip(edit terminal, names[part.conjuror], part)
-    if number == :stopped { return false }
-    score.add_slips(part, number)
+  slipped = [performance.turn, performance.reading].filter(part => not part.is_right())
+  var replies = List<Reply>()
+  for part in slipped {
+    replies.push(ask_number(edit terminal, names, part) else break)
   }
 
-  true
+  for at, reply in replies {
+    part = slipped[at]
+    if slipped.size == 2 { Console.print("\n{names[part.conjuror]}'s working:") }
+    score.add_slips(part, trace_slip(part, reply))
+  }
+
+  replies.size == slipped.size
 }
 
 // Someone who slipped has yet to answer for their number, and nobody has stopped.
@@ -206,24 +217,29 @@ spec fn has_given_number(name: Str) -> Bool {
   Session.take_reply(_, :number, "{name}, what number did you make the tray?") returned some(_)
 }
 
-// A coin or a name alone can't show which step failed, so this asks for the number before it, and
-// returns how that was marked.
-fn trace_slip(edit terminal: Session, name: Str, part: Part) -> Marking {
+// A coin or a name alone can't show which step failed, so this asks for the number before it.
+// Returns none if they stopped.
+fn ask_number(edit terminal: Session, names: Names, part: Part) -> Reply? {
+  // The reply is the one that was given under this conjuror's name.
+  claim if succeeds {
+    last Session.take_reply(_, :number, wording) returned reply
+      and wording.starts_with(names[part.conjuror])
+      and reply == result
+  }
+
+  terminal.take_reply(:number, "{names[part.conjuror]}, what number did you make the tray?")
+}
+
+// Shows the working for a reply to `ask_number`, and returns how it was marked.
+fn trace_slip(part: Part, reply: Reply) -> Marking {
   proved require not part.is_right()
 
-  // Their reply is marked as in an unguided round, on the tray that they saw.
-  claim before session.mark(marked, question, reply, is_guided) {
-    marked == part.round
-      and question == :number
-      and not is_guided
-      and last Session.take_reply(_, :number, _) returned some(given)
-      and given == reply
+  // The reply is marked as in an unguided round, on the tray that this conjuror saw.
+  claim before session.mark(marked, question, given, is_guided) {
+    marked == part.round and question == :number and given == reply and not is_guided
   }
 
-  claim if succeeds { (result == :stopped) == (Session.prompt(_, _) returned none) }
-  claim if succeeds and result != :stopped {
-    last session.mark(_, _, _, _) returned marking and marking == result
-  }
+  claim last session.mark(_, _, _, _) returned marking and marking == result
 
   // The coin or the name is only blamed after a right number.
   claim before feedback.correction(_, question, _, _) {
@@ -231,8 +247,6 @@ fn trace_slip(edit terminal: Session, name: Str, part: Part) -> Marking {
   }
 
   round = part.round
-  reply =
-    terminal.take_reply(:number, "{name}, what number did you make the tray?") else return :stopped
   number = session.mark(round, :number, reply, is_guided: false)
   working = if number == :right {
     feedback.correction(round, round.last_step(), part.answer, is_guided: false)
