@@ -69,6 +69,13 @@ test "a bad tray or secret is refused" with scenarios {
   })
 }
 
+test "a word with a digit left out is refused" with scenarios {
+  with_tool(() => {
+    expect output_of("read 0x9e3779b97f4a7c15").ends_with(" is black dog.\n")
+    expect_refused("read 0x9e379b97f4a7c15", "a word needs 16 digits, and this has 15")
+  })
+}
+
 test "uneven rows are refused, with their lengths" with scenarios {
   with_tool(() => {
     expect_refused("read TTHTHTT/HTTTTTTTH", "the rows are uneven: 7, 9")
