@@ -80,6 +80,12 @@ pub Tray is Shown {
 pub type Refusal = not_a_tray | uneven_rows(lengths: List<Int>)
 
 pub fn parse(text: Str) -> Tray {
+  // A word is read just if it gives all 64 coins, at four to a digit.
+  claim if text.starts_with("0x") or text.starts_with("0X") {
+    typed = text.bytes[2..]
+    succeeds == (4 * typed.size == 64 and typed.all(digit => digit.to_digit(16) is not none))
+  }
+
   if text.lower_ascii().strip_prefix("0x") is some(digits) {
     return parse_word(digits) else fail Refusal.not_a_tray
   }
