@@ -31,6 +31,7 @@
 12. A name that's typed in full always means its own secret.
 13. In a rehearsal, no working or correction appears until each of us who slipped has answered for
     their number, or we've stopped.
+14. A word is read only if it has exactly 16 digits.
 
 ## Other rules
 - Lessons and practice ask for the working one step at a time. Each step is put right before the
@@ -60,6 +61,9 @@
   secret names, and the tray is then read as the secret.
 - In a typed tray, a line end is a line feed, a carriage return or both. Text with anything but H, T
   and separators is told what a tray has to be, and not that its rows are uneven.
+- `0x` alone, or with anything but hexadecimal digits, is told what a tray has to be, and not its
+  length. `turn` checks the tray before the secret.
+- Every word that's shown as an example has 16 digits.
 - A tray of n coins passes the first n secrets. Every tray and every secret is equally likely,
   except that a round that's dealt again leaves out the missed tray.
 

@@ -38,8 +38,8 @@ fn seed_or_random(seed: u64?) -> u64 { seed else Random.bytes(8).load_le64(0) }
 fn parse_tray(typed: Str) -> Tray {
   tray.parse(typed) catch refusal {
     fail cli.invalid("onecoin", match refusal {
-      :not_a_tray =>
-        "TRAY has to be 2, 4, 8, 16, 32 or 64 letters, each H or T, or a word such as 0x2c"
+      :not_a_tray => "TRAY has to be 2, 4, 8, 16, 32 or 64 letters, each H or T, or a word such as 0x9e3779b97f4a7c15"
+      :not_16_digits(count) => "a word needs 16 digits, and this has {count}"
       :uneven_rows(lengths) => {
         listed = lengths.map(length => "{length}").join(", ")
         "the rows are uneven: {system.unquoted_line(listed)}"

@@ -76,6 +76,38 @@ test "a word with a digit left out is refused" with scenarios {
   })
 }
 
+test "a word of any other length is told its length, before the secret is looked at"
+    with scenarios {
+  digit = each("0", "F")
+  with_tool(() => {
+    for count in 1..=33 {
+      if count == 16 { continue }
+      message = "a word needs 16 digits, and this has {count} ("
+      expect_refused("read 0x{digit.repeat(count)}", message)
+      expect_refused("turn 0x{digit.repeat(count)} 1", message)
+    }
+
+    expect_refused("turn 0x2c gx", "a word needs 16 digits, and this has 2")
+  })
+}
+
+test "a word with its leading zeros is read as the same tray in letters" (word: u64)
+    with scenarios {
+  heads = each(word, 0x2c, u64.max_value())
+  with_tool(() => {
+    expect output_of("read 0x{heads.hex(16).upper_ascii()}")
+      == output_of("read {letters(64, heads)}")
+  })
+}
+
+test "the word that a refusal gives as an example can be read" with scenarios {
+  with_tool(() => {
+    example = run_command("read 0x").stderr.words().first_where(word => word.starts_with("0x"))
+      else panic("no example was given")
+    expect output_of("read {example}").contains("\nSecret ")
+  })
+}
+
 test "uneven rows are refused, with their lengths" with scenarios {
   with_tool(() => {
     expect_refused("read TTHTHTT/HTTTTTTTH", "the rows are uneven: 7, 9")
@@ -1324,7 +1356,10 @@ test "a name that could be black or blue is asked for again, whichever is right"
 
 test "turn refuses a name that could be black or blue, on any tray" with scenarios {
   with_tool(() => {
-    expect_refused("turn {each("TTHHTHTT", "0x2c")} {each("bc", "b-c", "bl-cat")}", "SECRET has to")
+    expect_refused(
+      "turn {each("TTHHTHTT", "0x000000000000002c")} {each("bc", "b-c", "bl-cat")}",
+      "SECRET has to",
+    )
   })
 }
 
@@ -1586,7 +1621,7 @@ test "turn takes a short name, and prints it in full" with scenarios {
 test "turn refuses a short name that's too large for the tray, or that isn't one" with scenarios {
   with_tool(() => {
     expect_refused("turn TTHHTHTT r-a", "8 coins can only pass secrets 0 to 7")
-    expect_refused("turn 0x2c gx", "SECRET has to be a name")
+    expect_refused("turn 0x000000000000002c gx", "SECRET has to be a name")
   })
 }
 

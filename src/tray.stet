@@ -77,7 +77,7 @@ pub Tray is Shown {
   }
 }
 
-pub type Refusal = not_a_tray | uneven_rows(lengths: List<Int>)
+pub type Refusal = not_a_tray | uneven_rows(lengths: List<Int>) | not_16_digits(count: Int)
 
 pub fn parse(text: Str) -> Tray {
   // A word is read just if it gives all 64 coins, at four to a digit.
@@ -86,9 +86,7 @@ pub fn parse(text: Str) -> Tray {
     succeeds == (4 * typed.size == 64 and typed.all(digit => digit.to_digit(16) is not none))
   }
 
-  if text.lower_ascii().strip_prefix("0x") is some(digits) {
-    return parse_word(digits) else fail Refusal.not_a_tray
-  }
+  if text.lower_ascii().strip_prefix("0x") is some(digits) { return parse_word(digits) }
 
   parse_letters(text)
 }
@@ -125,14 +123,19 @@ fn split_rows(text: Str) -> List<List<u8>> {
     .filter(row => not row.is_empty())
 }
 
-// A word in hexadecimal is always a full tray.
-fn parse_word(digits: Str) -> Tray? {
-  if digits.is_empty() { return none }
+// A word in hexadecimal is always a full tray. It needs its leading zeros, or else one with a digit
+// left out would be read as another tray.
+fn parse_word(digits: Str) -> Tray {
+  if digits.is_empty() { fail Refusal.not_a_tray }
 
-  var heads: Heads = 0
+  var values = List<u64>()
   for digit in digits.bytes {
-    heads = (try heads.checked_mul(16)) | u64(try digit.to_digit(16))
+    values.push(u64(digit.to_digit(16) else fail Refusal.not_a_tray))
   }
 
+  if values.size != 16 { fail Refusal.not_16_digits(values.size) }
+
+  var heads: Heads = 0
+  for value in values { heads = 16 * heads + value }
   Tray(64, heads)
 }

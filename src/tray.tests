@@ -5,14 +5,21 @@ test "letters start with coin 0, in either case" {
 }
 
 test "a word is a full tray" {
-  expect parse("0x2c") == Tray(64, 44)
+  expect parse("0x000000000000002c") == Tray(64, 44)
   expect parse("0XFFFFffffFFFFffff") == Tray(64, u64.max_value())
 }
 
 test "anything else is refused" {
   expect parse(each("", "H", "HTH", "HX", "Hé", "10", "0x", "0xg", "0x-1")) fails :not_a_tray
-  expect parse("0x10000000000000000") fails :not_a_tray
+  expect parse("0x10000000000000000") fails :not_16_digits(17)
   expect parse("H".repeat(each(63, 65, 128))) fails :not_a_tray
+}
+
+test "a word with another character isn't a tray, whatever its length" {
+  digits = "f".repeat(each(1, 14, 15, 16, 17))
+  other = each("g", " ", "_", "/", "\n", "é")
+  expect parse("0x{digits}{other}") fails :not_a_tray
+  expect parse("0x{other}{digits}") fails :not_a_tray
 }
 
 test "a slash or a line end only takes over from white space if it's between letters" {

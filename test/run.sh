@@ -15,6 +15,12 @@ code=0
 [ ! -s out ]
 echo "onecoin: the rows are uneven: $(yes '1, ' | head -n 60000 | tr -d '\n')2 (see --help)" | cmp - err
 
+# A word of about that size gets its count of digits.
+code=0
+"$PROGRAM" read "0x$(yes f | head -n 120000 | tr -d '\n')" > out 2> err || code=$?
+[ "$code" -eq 2 ]
+grep -F 'a word needs 16 digits, and this has 120000' err
+
 # The self-check at its usual size, in the machine code that ships.
 "$PROGRAM" check > out
 grep -F 'Tried 10,000,000 trays' out
@@ -65,6 +71,6 @@ grep -E '^Bob: [0-9]+ of 1000 turned right, [0-9]+ of 1000 read right\.$' out
 
 # About the longest secret that can be passed is refused, though it starts as a name does.
 code=0
-"$PROGRAM" turn 0x2c "g-$(yes cat | head -n 40000 | tr -d '\n')" > out 2> err || code=$?
+"$PROGRAM" turn 0x000000000000002c "g-$(yes cat | head -n 40000 | tr -d '\n')" > out 2> err || code=$?
 [ "$code" -eq 2 ]
 grep -F 'SECRET has to be a name' err
