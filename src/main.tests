@@ -390,6 +390,96 @@ test "however the counts went, a guided round blames a wrong number on just the 
   })
 }
 
+test "after a miscount, the tray is drawn again, and the counts are listed at the end"
+    with scenarios {
+  with_tool(() => {
+    arguments = "practice --guided --role read --rounds 1 --seed 1"
+    expect output_of(arguments, "17\n0\n16\n16\n18\n21\n33\ngb\n").ends_with("""
+      How many heads are under mask 1? Right.
+
+      How many heads are under mask 2? No, it's 16 and not 0. Both are even, but only by luck.
+
+            mask 2
+            0 1 2 3 4 5 6 7
+         0  · · ● ○ · · ● ●
+         8  · · ○ ○ · · ○ ○
+        16  · · ○ ○ · · ● ●
+        24  · · ● ● · · ○ ○
+        32  · · ● ● · · ● ○
+        40  · · ● ● · · ○ ●
+        48  · · ○ ○ · · ● ●
+        56  · · ○ ○ · · ○ ●
+            16 heads: even
+
+            0 1 2 3 4 5 6 7
+         0  ● ○ ● ○ ○ ○ ● ●
+         8  ○ ○ ○ ○ ● ○ ○ ○
+        16  ● ● ○ ○ ○ ○ ● ●
+        24  ● ● ● ● ○ ○ ○ ○
+        32  ● ○ ● ● ○ ● ● ○
+        40  ● ● ● ● ○ ● ○ ●
+        48  ○ ● ○ ○ ● ● ● ●
+        56  ● ● ○ ○ ● ● ○ ●
+
+      How many heads are under mask 4? Right.
+
+      How many heads are under mask 8? Right.
+
+      How many heads are under mask 16? Right.
+
+      How many heads are under mask 32? Right.
+
+      Mask 1: 17, mask 2: 16, mask 4: 16, mask 8: 16, mask 16: 18, mask 32: 21.
+
+      What number does the tray spell? Right.
+
+      What is the secret called? Right.
+
+      You got 0 of 1 round right.
+
+      """)
+  })
+}
+
+test "the tray is drawn again after a count that's shown, but not after the last" with scenarios {
+  with_tool(() => {
+    arguments = "practice --guided --role turn --coins 16 --rounds 1 --seed 19"
+    expect output_of(arguments, "?\n4\n4\n6\n8\n15\n").ends_with("""
+      How many heads are under mask 1?{" "}
+            mask 1
+            0 1 2 3 4 5 6 7
+         0  · ● · ● · ○ · ●
+         8  · ● · ● · ○ · ●
+            6 heads: even
+
+            0 1 2 3 4 5 6 7
+         0  ○ ● ○ ● ● ○ ○ ●
+         8  ● ● ○ ● ● ○ ○ ●
+
+      How many heads are under mask 2? Right.
+
+      How many heads are under mask 4? Right.
+
+      How many heads are under mask 8? No, it's 5 and not 6. That would put the tray's number out by 8.
+
+            mask 8
+            0 1 2 3 4 5 6 7
+         0  · · · · · · · ·
+         8  ● ● ○ ● ● ○ ○ ●
+            5 heads: odd
+
+      Mask 1: 6, mask 2: 4, mask 4: 4, mask 8: 5.
+
+      What number does the tray spell? Right.
+
+      Which coin do you turn? Right.
+
+      You got 0 of 1 round right.
+
+      """)
+  })
+}
+
 test "an unguided round names just the masks that a number has wrong" (seed: u64, slip: u8)
     with scenarios {
   masks = 1 + Int(seed % 6)
