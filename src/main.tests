@@ -346,6 +346,17 @@ test "the largest number that the tray could spell still has its masks blamed" w
   })
 }
 
+// Gives each command that plays a guided round, with the index of the reply that's its first count.
+fn guided_first_count(masks: Int) -> (Text, Int) {
+  // A lesson starts with two presses of Enter, and its turning round comes after a reading one.
+  each(
+    ("practice --guided --rounds 1 --coins {1 << masks} --role read", 0),
+    ("practice --guided --rounds 1 --coins {1 << masks} --role turn", 0),
+    ("learn --lesson {masks}", 2),
+    ("learn --lesson {masks}", 2 + masks + 2),
+  )
+}
+
 type Counting = right | miscounted | shown
 
 test "however the counts went, a guided round blames a wrong number on just the sum" (
@@ -355,15 +366,7 @@ test "however the counts went, a guided round blames a wrong number on just the 
 ) with scenarios {
   masks = 1 + Int(seed % 6)
   coins = 1 << masks
-
-  // A lesson starts with two presses of Enter, and its turning round comes after a reading one.
-  (command, first_count) = each(
-    ("practice --guided --rounds 1 --coins {coins} --role read", 0),
-    ("practice --guided --rounds 1 --coins {coins} --role turn", 0),
-    ("learn --lesson {masks}", 2),
-    ("learn --lesson {masks}", 2 + masks + 2),
-  )
-
+  (command, first_count) = guided_first_count(masks)
   with_tool(() => {
     var spelled = 0
     screen = pupil.sit_through("{command} --seed {seed}", (index, answer) => {
@@ -478,6 +481,53 @@ test "the tray is drawn again after a count that's shown, but not after the last
 
       """)
   })
+}
+
+test "whichever counts are missed, the coins to count are in view at 80 by 24" with scenarios {
+  masks = each(1..=6)
+  missed = each(0..1 << (masks - 1))  // A bit for each count that another follows.
+
+  // The largest number makes the longest correction, which takes two lines of the screen.
+  slip = each("?", "{Int.max_value()}")
+  (command, first_count) = guided_first_count(masks)
+  with_tool(() => {
+    printed = pupil.sit_through("{command} --seed 1", (index, answer) => {
+      step = index - first_count
+      if step >= masks { return "q" }
+      if step >= 0 and (missed >> step) & 1 == 1 { slip } else { answer }
+    })
+
+    expect printed.contains("under mask {1 << (masks - 1)}? ")
+    expect_coins_in_view(printed, 1 << masks)
+  })
+}
+
+// Plays the output on an 80 by 24 screen. Whenever a count is asked for, each row of the tray that
+// has a coin under that mask has to be on it.
+fn expect_coins_in_view(printed: Str, coins: Int) {
+  lines = printed.lines()
+  var screen = List<Text>(), first_row = 0
+  for at, line in lines {
+    if line.ends_with("see:") or line.ends_with("lays out:") { first_row = at + 3 }
+
+    // The learner's Enter ends the question's line, so the response starts another.
+    var rest = line
+    if line.starts_with("How many heads") {
+      (question, response) = line.cut_text("? ")
+      screen.push(question)
+      weight = pupil.number_in(question)
+      for coin in 0..coins {
+        if (coin & weight) != 0 {
+          expect screen.last_items(24).has(lines[first_row + coin / 8])
+        }
+      }
+
+      rest = response else panic("a question has no question mark")
+    }
+
+    screen.push(rest)
+    screen.grow_by(rest.char_count() / 80, "(wrapped)")
+  }
 }
 
 test "an unguided round names just the masks that a number has wrong" (seed: u64, slip: u8)

@@ -63,6 +63,6 @@ pub fn heads_drawn(rows: [Str]) -> List<Int> {
   heads
 }
 
-fn number_in(line: Str) -> Int {
+pub fn number_in(line: Str) -> Int {
   line.bytes.filter(byte => byte.is_digit()).parse_digits(10) else panic("no number in the line")
 }
