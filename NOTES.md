@@ -32,6 +32,8 @@
 13. In a rehearsal, no working or correction appears until each of us who slipped has answered for
     their number, or we've stopped.
 14. A word is read only if it has exactly 16 digits.
+15. On an 80 by 24 screen, while my replies are understood, the coins that I'm asked to count are in
+    view.
 
 ## Other rules
 - Lessons and practice ask for the working one step at a time. Each step is put right before the

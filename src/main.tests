@@ -483,6 +483,32 @@ test "the tray is drawn again after a count that's shown, but not after the last
   })
 }
 
+test "only a missed count on 16 coins or more brings back the tray and the counts" with scenarios {
+  masks = each(1..=6)
+  missed = each(0..1 << masks)  // A bit for each count.
+  arguments = "practice --guided --rounds 1 --coins {1 << masks} --role turn --seed {missed}"
+  with_tool(() => {
+    var counts = List<Text>()
+    screen = pupil.sit_through(arguments, (step, answer) => {
+      if step >= masks { return "?" }  // Missing the number or the coin brings back nothing.
+      counts.push("{1 << step}: {answer}")
+      if (missed >> step) & 1 == 1 { "99" } else { answer }
+    })
+
+    // The tray is the third paragraph, and each count's response runs up to the next count.
+    tray = screen.split_text("\n\n").list()[2]
+    responses = screen.split_text("\nHow many heads").list()[1..]
+    for step, response in responses {
+      is_redrawn = masks >= 4 and (missed >> step) & 1 == 1 and step < masks - 1
+      expect response.count("\n\n{tray}\n") == Int(is_redrawn)
+    }
+
+    is_listed = masks >= 4 and missed != 0
+    expect screen.count("Mask 1: ") == Int(is_listed)
+    expect screen.contains("\n\nMask {counts.join(", mask ")}.\n\nWhat number") == is_listed
+  })
+}
+
 test "whichever counts are missed, the coins to count are in view at 80 by 24" with scenarios {
   masks = each(1..=6)
   missed = each(0..1 << (masks - 1))  // A bit for each count that another follows.

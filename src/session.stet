@@ -6,6 +6,7 @@ import ./feedback
 import ./quiz { Question, Reply, Role, Round }
 import ./secrets
 import ./tray { CoinCount }
+import ./working
 
 pub const legend = "{drawing.head} is heads and {drawing.tail} is tails. A coin's number is its row's plus its column's."
 pub const instructions = "{legend}\nType ? to be shown a step, or q to stop."
@@ -56,9 +57,19 @@ pub fn Session.play(edit self, round: Round, is_guided: Bool) -> Outcome {
   }
 
   Console.print("{scene(round)}\n\n{drawing.whole(round.tray)}")
-  var outcome = Outcome.right
+  var outcome = Outcome.right, previous = Marking.right
   for question in round.questions(is_guided) {
-    match @ask(round, question, is_guided) {
+    // The working for a missed count can push a large tray, or the other counts, off the screen.
+    if round.tray.coins >= 16 {
+      if question is :count(_) and previous is :missed(_) {
+        Console.print("\n{drawing.whole(round.tray)}")
+      } else if question is :number and outcome == :missed {
+        Console.print("\n{working.counts(round.tray)}")
+      }
+    }
+
+    previous = @ask(round, question, is_guided)
+    match previous {
       :right => {}
       :missed(_) => outcome = :missed
       :stopped => return :stopped

@@ -33,6 +33,12 @@ fn of_spelling(tray: Tray) -> Text {
     """
 }
 
+// Returns a line such as "Mask 1: 5, mask 2: 3, mask 4: 3, mask 8: 4."
+pub fn counts(tray: Tray) -> Text {
+  items = tray.masks().map(mask => "{trick.weight(mask)}: {trick.heads_under(tray.heads, mask)}")
+  "Mask {items.join(", mask ")}."
+}
+
 pub fn sum_of_odd_masks(tray: Tray) -> Text {
   number = tray.spells()
   odd = tray.masks()
