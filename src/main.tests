@@ -1293,8 +1293,15 @@ test "when both slipped, both give their number before either is shown any worki
 
 test "stopping at the reader's number still shows and counts the turner's" with scenarios {
   with_tool(() => {
-    replies = "\n3\n\nbla a\n3\neh\nq\n"
+    replies = "\n3\n\nba\nbx\nbla a\n3\neh\nq\n"
     expect output_of("rehearse Ann Bob --coins 8 --rounds 2 --seed 2", replies).ends_with("""
+      What is the secret called? {three_letters}
+
+      What is the secret called? Type a color and an animal, or q to stop.
+
+      What is the secret called?{" "}
+      The audience whispered "black fox".
+      Ann turned coin 3 in 0 s, and Bob said "black ant" in 0 s.
       The secret was lost: Ann and Bob both slipped.
 
       Ann, what number did you make the tray?{" "}
@@ -1506,6 +1513,34 @@ test "every kind of slip is traced and scored, in both roles on every size of tr
   with_tool(() => partners.rehearse(coins, 1, plans))
 }
 
+const three_letters = "Black and blue need three letters: type bla or blu."
+
+test "a name that could be black or blue is told that it needs three letters" with scenarios {
+  with_tool(() => {
+    replies = "4\nbe\nb eel\nBL-E\nb\nbl\nbx\nbla e\n"
+    expect output_of("practice --role read --coins 8 --rounds 1 --seed 1", replies).ends_with("""
+      What number does the tray spell? Right.
+
+      What is the secret called? {three_letters}
+
+      What is the secret called? {three_letters}
+
+      What is the secret called? {three_letters}
+
+      What is the secret called? Type a color and an animal, ? to be shown, or q to stop.
+
+      What is the secret called? Type a color and an animal, ? to be shown, or q to stop.
+
+      What is the secret called? Type a color and an animal, ? to be shown, or q to stop.
+
+      What is the secret called? Right.
+
+      You got 1 of 1 round right.
+
+      """)
+  })
+}
+
 test "a name that could be black or blue is asked for again, whichever is right" with scenarios {
   // These rounds' secrets are black eel, on a tray that's too small for blue, and blue ant.
   (command, replies, animal, name) = each(
@@ -1515,7 +1550,7 @@ test "a name that could be black or blue is asked for again, whichever is right"
 
   with_tool(() => {
     screen = output_of("{command} --rounds 1", "{replies}b {animal}\nbl {animal}\n{name}\n")
-    expect screen.count("Type a color and an animal") == 2
+    expect screen.count(three_letters) == 2
     expect screen.contains("You got 1 of 1") or screen.contains("You passed 1 of 1")
   })
 }
@@ -1524,7 +1559,7 @@ test "turn refuses a name that could be black or blue, on any tray" with scenari
   with_tool(() => {
     expect_refused(
       "turn {each("TTHHTHTT", "0x000000000000002c")} {each("bc", "b-c", "bl-cat")}",
-      "SECRET has to",
+      three_letters,
     )
   })
 }
