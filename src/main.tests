@@ -1564,6 +1564,78 @@ test "turn refuses a name that could be black or blue, on any tray" with scenari
   })
 }
 
+// Returns replies that don't name just one secret, each with whether it fits several. They're made
+// of every start of a color and of an animal, in either order, and of some words that are neither.
+fn unclear_names() -> List<(Text, Bool)> {
+  names = List.filled_by(64, secret => pupil.name_of(secret))
+  var words = Set<Text>()
+  words.extend(["x", "bx", "blx", "eels"])
+  for word in names.join(" ").words() {
+    for size in 1..=word.size { words.add(word[..size]) }
+  }
+
+  var replies = List<(Text, Bool)>()
+  for first in words {
+    // Two letters alone are initials, and are tried below.
+    if first.size != 2 or first == "bl" { replies.push((first, false)) }
+    for second in words {
+      fits = names.count(name => name.starts_with(first) and name.contains(" {second}"))
+      if fits == 1 { continue }
+
+      replies.push(("{first} {second}", fits > 1))
+      if first.size + second.size == 2 { replies.push(("{first}{second}", fits > 1)) }
+      if fits > 1 {
+        replies.push((" {first}-{second} ".upper_ascii(), true))
+        replies.push(("{first} {second} x", false))
+      }
+    }
+  }
+
+  replies
+}
+
+test "a round asks for three letters just when a name fits several secrets" with scenarios {
+  (command, lead_up, ending) = each(
+    ("learn --seed 1", "\n\n?\n?\n", ", ? to be shown, or q to stop."),
+    ("practice --coins 8 --seed 1", "?\n", ", ? to be shown, or q to stop."),
+    ("practice --seed 3", "?\n", ", ? to be shown, or q to stop."),
+    ("rehearse Ann Bob --coins 2 --seed 1", "\n0\n\n", ", or q to stop."),
+    ("rehearse Ann Bob --seed 3", "\n56\n\n", ", or q to stop."),
+  )
+
+  names = unclear_names()
+  with_tool(() => {
+    screen = output_of(command, lead_up + names.map(((name, _)) => "{name}\n").join(""))
+    hints = screen.split_text("\nWhat is the secret called? ").list()[1..]
+    for at, (name, fits_several) in names {
+      hint = if fits_several { three_letters } else { "Type a color and an animal{ending}" }
+      expect (name, hints[at].trim()) == (name, hint)
+    }
+  })
+}
+
+test "turn asks for three letters just when a name fits several secrets" with scenarios {
+  with_tool(() => {
+    for (name, fits_several) in unclear_names() {
+      if not name.trim().lower_ascii().starts_with("b") { continue }
+      message = if fits_several { three_letters } else { "SECRET has to be a name" }
+      expect_refused("turn HT '{name}'", message)
+    }
+  })
+}
+
+test "a name that's given for a number or a coin isn't told about black and blue" with scenarios {
+  (command, replies) = each(
+    ("practice --role turn --guided --coins 2", "be\n?\nbe\n?\nbe\n"),
+    ("rehearse Ann Bob --coins 8 --seed 2", "\nbe\n3\n\nbla a\nbe\n1\nbe\n"),
+  )
+
+  with_tool(() => {
+    screen = output_of(command, replies)
+    expect screen.count("? Type a ") == 3 and not screen.contains(three_letters)
+  })
+}
+
 test "practice marks a right short name right" with scenarios {
   with_tool(() => {
     replies = "33\ngb\n25\nye bear\n9\nred b\n24\nY-An\n"
