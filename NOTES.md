@@ -1,12 +1,7 @@
 # Notes
 
 ## Open questions
-- Should `b` or `bl` mean a color? The ticket for short names allows any word down to its first
-  letter, but black and blue both start that way. Taking `bc` as either cat would mark someone who
-  meant the other on an answer that they didn't give, against rules 5 and 11. So for now neither is
-  understood: those two colors need `bla` and `blu`, and their 16 secrets have no initials. That's
-  so even on a tray too small for blue, where a blue name is still an answer, and a wrong one. To
-  give all 64 secrets initials, one of the two would need another letter or another name.
+None.
 
 ## Rules that must always hold
 1. Whatever the tray and the secret, exactly one coin is turned, even if the tray already spelled
@@ -52,6 +47,10 @@
 - Wherever a secret's name is typed, either word may be cut short at the end, so long as only one
   color or animal starts that way. The color comes first, and both parts are needed. Names are
   always printed in full.
+- `b` and `bl` never mean a color, even on a tray too small for blue, and no color is renamed. So
+  the 16 black and blue secrets have no initials.
+- A name gets the hint about three letters only if its color is `b` or `bl`, and the rest of it is
+  an animal. `b`, `bl` and `bx` get the usual hint, and so does a name given for a number or a coin.
 - Only the two initials may be run together. Two letters alone are always taken as initials, so
   `re`, `ye` and `wh` are red eel, yellow eel and white hare, and not a color with no animal.
 - A lesson is passed by four right rounds: reading and turning with the masks counted one by one,

@@ -57,6 +57,10 @@ fn parse_names(first: Str, second: Str) -> act.Names {
 }
 
 fn show_turning(tray: Tray, whispered: Str) {
+  if secrets.needs_three_letters(whispered) {
+    fail cli.invalid("onecoin", system.unquoted_line(secrets.three_letters_hint))
+  }
+
   secret = secrets.from_name_or_number(whispered)
     else fail cli.invalid("onecoin", "SECRET has to be a name such as green-cat, or 0 to 63")
   if secret >= tray.coins {

@@ -88,6 +88,7 @@ fn perform(edit terminal: Session, names: Names, turner: Conjuror, dealt: Round)
 spec fn is_for_reader(line: Str, left: Tray) -> Bool {
   line == ""
     or line == "Type a color and an animal, or q to stop."
+    or line == "Black and blue need three letters: type bla or blu."
     or line == "Your partner has turned a coin. You walk in and see:\n\n{drawing.whole(left)}"
 }
 
@@ -112,7 +113,11 @@ fn take_part(edit terminal: Session, conjuror: Conjuror, round: Round) -> Part? 
       return Part { conjuror, round, answer, took: Clock.monotonic() - shown }
     }
 
-    Console.print("Type {wanted(round)}, or q to stop.")
+    if round.role == :read and secrets.needs_three_letters(line) {
+      Console.print(secrets.three_letters_hint)
+    } else {
+      Console.print("Type {wanted(round)}, or q to stop.")
+    }
   }
 }
 

@@ -11,14 +11,28 @@ pub fn animal(secret: Number) -> Str { animals[secret % 8] }
 
 pub fn name(secret: Number) -> Text { "{color(secret)} {animal(secret)}" }
 
-// Either word may be cut short, and the two initials may be run together. Ignores case, and takes a
-// hyphen for a space, so that a name needs no quotes in a shell.
+// Either word may be cut short.
 pub fn from_name(text: Str) -> Number? {
+  (color_part, animal_part) = try split_name(text)
+  from_parts(color_part, animal_part)
+}
+
+pub const three_letters_hint = "Black and blue need three letters: type bla or blu."
+
+// Whether the text fails as a name only because its color could be black or blue.
+pub fn needs_three_letters(text: Str) -> Bool {
+  (color_part, animal_part) = split_name(text) else return false
+  color_part is "b" | "bl" and find_by_start(animals, animal_part) is not none
+}
+
+// Returns what was typed for the color and for the animal, whose initials may be run together.
+// Ignores case, and takes a hyphen for a space, so that a name needs no quotes in a shell.
+fn split_name(text: Str) -> (List<u8>, List<u8>)? {
   plain = text.lower_ascii().replace("-", " ")
   match plain.words().list() {
-    [color_word, animal_word] => from_parts(color_word, animal_word)
+    [color_word, animal_word] => (color_word.bytes, animal_word.bytes)
     // These are split as bytes, since the two may be one character, such as é.
-    [initials] if initials.size == 2 => from_parts(initials.bytes[..1], initials.bytes[1..])
+    [initials] if initials.size == 2 => (initials.bytes[..1], initials.bytes[1..])
     else => none
   }
 }

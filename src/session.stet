@@ -133,8 +133,12 @@ pub fn Session.take_reply(edit self, question: Question, wording: Str) -> Reply?
     line = try @prompt(wording)
     if question.parse_reply(line) is some(reply) { return reply }
 
-    wanted = if question is :name { "a color and an animal" } else { "a number" }
-    Console.print("Type {wanted}, ? to be shown, or q to stop.")
+    if question is :name and secrets.needs_three_letters(line) {
+      Console.print(secrets.three_letters_hint)
+    } else {
+      wanted = if question is :name { "a color and an animal" } else { "a number" }
+      Console.print("Type {wanted}, ? to be shown, or q to stop.")
+    }
   }
 }
 
