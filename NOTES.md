@@ -15,8 +15,8 @@ None.
    right. An unguided round names every mask that my number has wrong, if the tray could spell it.
    Showing the whole working isn't blame.
 7. The self-check only says that all is well if every tray that it counted passed every secret.
-8. A tray with uneven rows is never read, and a tray that the program prints can always be typed
-   back in.
+8. A tray with uneven rows is never read. The letters that `turn` prints, and the word in a failed
+   `check`, can always be typed back in. A drawing can't be.
 9. In a rehearsal, from the wipe until the reader has answered, the screen gives away nothing about
    the secret or the coin, except by the tray that was really left.
 10. In a rehearsal, each of us is marked on the tray that we saw, and is never blamed for the
@@ -83,6 +83,8 @@ None.
   whispered name are said to have cancelled, and don't pass it.
 - A time is the whole seconds, rounded down, from the tray being shown to its answer. The clock
   keeps running while a reply is asked for again.
+- An Enter that's typed ahead answers the next prompt, so a second one after the coin shows the
+  reader's tray and starts their clock.
 - Whoever slipped, the turner first, is asked what number they made the tray that they saw. The
   reply is treated as in an unguided round. A right number is followed by the correction of their
   coin or name, and any other reply by just the working that `?` shows for it. The reader's working

@@ -861,6 +861,17 @@ const rehearsal_opening = """
   Nothing is marked until you have both answered. Type q to stop.
   """
 
+test "an Enter that's typed ahead starts the reader's clock" with scenarios {
+  with_tool(() => {
+    process = start_command("rehearse Ann Bob --coins 8 --rounds 1 --seed 2")
+    process.type_text("\n4\n\n")
+    expect process.wait_for_exit(5500ms) is none
+    process.type_text("black fox\n")
+    expect process.wait_for_exit(1s) == 0
+    expect process.stdout().contains("Bob said \"black fox\" in 5 s.")
+  })
+}
+
 test "a rehearsal with no slips passes each secret, and swaps the roles" with scenarios {
   with_tool(() => {
     replies = "\n56\n\nblue ant\n\n9\n\nGreen-Cat\n"
