@@ -1,4 +1,5 @@
 import random
+import ./by_hand { weights, weights_in }
 
 // Heads at 2, 3 and 5, which spell 4.
 fn turning(secret: Number) -> Round { Round(:turn, Tray(8, 0b0010_1100), secret) }
@@ -23,9 +24,10 @@ test "miscounting any masks gets just those masks drawn" (word: u64, miscounted:
   round = Round(:turn, Tray(64, word), 0)
   text = correction(round, :number, trick.read_coin_by_coin(word) ^ miscounted, is_guided: false)
   titles = text.lines().filter(line => line.starts_with("      mask")).join(" ") + " "
-  for weight in [1, 2, 4, 8, 16, 32] {
-    expect titles.contains("mask {weight} ") == ((miscounted & weight) != 0)
-    expect text.contains("Mask {weight} is") == ((miscounted & weight) != 0)
+  for weight in weights {
+    is_miscounted = weights_in(miscounted).has(weight)
+    expect titles.contains("mask {weight} ") == is_miscounted
+    expect text.contains("Mask {weight} is") == is_miscounted
   }
 }
 
@@ -35,9 +37,8 @@ test "each mask that went wrong is called odd or even as it really is" (word: u6
   answer = right ^ (slips % tray.coins)
   if answer == right { return }
 
-  expected = [1, 2, 4, 8, 16, 32].filter_map(weight => {
-    if (answer & weight) == (right & weight) { return none }
-    if (right & weight) != 0 {
+  expected = weights_in(answer ^ right).map(weight => {
+    if weights_in(right).has(weight) {
       return "Mask {weight} is odd, but you left out its {weight}."
     }
 
@@ -52,11 +53,10 @@ test "any set of masks is named and drawn by its weights" {
   chosen = each(1..64)
   tray = Tray(64, 0x9e37_79b9_7f4a_7c15)
   masks = tray.masks().filter(mask => (chosen >> mask) % 2 == 1)
-  weights = [1, 2, 4, 8, 16, 32].filter(weight => (chosen & weight) != 0)
-  expect numbers_in(listed("column", masks)) == weights
+  expect numbers_in(listed("column", masks)) == weights_in(chosen)
 
   titles = drawing.under_masks(tray, masks).lines().filter(line => line.contains("mask"))
-  expect numbers_in(titles.join(" ")) == weights
+  expect numbers_in(titles.join(" ")) == weights_in(chosen)
 }
 
 fn numbers_in(text: Str) -> List<Int> {

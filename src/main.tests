@@ -1,6 +1,7 @@
 // These tests run the real main on a simulated machine.
 import shlex
 import server/scenarios { run_command, start_command }
+import ./by_hand { heads_in, letters, name_of, other_than, spelled_by, weights_in }
 import ./partners
 import ./pupil
 
@@ -37,21 +38,13 @@ test "turn names the one coin that it turns, and read then gets the secret" (
 ) with scenarios {
   coins = each(2, 4, 8, 16, 32, 64)
   secret = Int(whispered) % coins
-  var coin = secret
-  for at in 0..coins {
-    coin ^= if (word >> at) & 1 == 1 { at } else { 0 }
-  }
-
+  coin = spelled_by(heads_in(coins, word)) ^ secret
   left = letters(coins, word ^ (u64(1) << coin))
   with_tool(() => {
     screen = output_of("turn {letters(coins, word)} {secret}").replace("/", "")
     expect screen.ends_with("Turn coin {coin}, which leaves:\n{left}\n")
     expect output_of("read {left}").contains("\nSecret {secret} is ")
   })
-}
-
-fn letters(coins: Int, word: u64) -> Text {
-  List.filled_by(coins, coin => if (word >> coin) & 1 == 1 { "H" } else { "T" }).join("")
 }
 
 test "secrets lists them all" with scenarios {
@@ -346,14 +339,20 @@ test "the largest number that the tray could spell still has its masks blamed" w
   })
 }
 
-// Gives each command that plays a guided round, with the index of the reply that's its first count.
-fn guided_first_count(masks: Int) -> (Text, Int) {
-  // A lesson starts with two presses of Enter, and its turning round comes after a reading one.
+// Gives each command that plays a round of this kind, in each role, with the index of the round's
+// first reply.
+fn each_round(masks: Int, is_guided: Bool) -> (Text, Int) {
+  practice = "practice --rounds 1 --coins {1 << masks}{if is_guided { " --guided" } else { "" }}"
+
+  // A lesson takes two presses of Enter. It then has a reading round and a turning one that are
+  // guided, and the same two unguided.
+  guided_steps = masks + 2
+  (first, steps) = if is_guided { (2, guided_steps) } else { (2 + 2 * guided_steps, 2) }
   each(
-    ("practice --guided --rounds 1 --coins {1 << masks} --role read", 0),
-    ("practice --guided --rounds 1 --coins {1 << masks} --role turn", 0),
-    ("learn --lesson {masks}", 2),
-    ("learn --lesson {masks}", 2 + masks + 2),
+    ("{practice} --role read", 0),
+    ("{practice} --role turn", 0),
+    ("learn --lesson {masks}", first),
+    ("learn --lesson {masks}", first + steps),
   )
 }
 
@@ -366,7 +365,7 @@ test "however the counts went, a guided round blames a wrong number on just the 
 ) with scenarios {
   masks = 1 + Int(seed % 6)
   coins = 1 << masks
-  (command, first_count) = guided_first_count(masks)
+  (command, first_count) = each_round(masks, is_guided: true)
   with_tool(() => {
     var spelled = 0
     screen = pupil.sit_through("{command} --seed {seed}", (index, answer) => {
@@ -377,7 +376,7 @@ test "however the counts went, a guided round blames a wrong number on just the 
       right = answer.to_int() else panic("the pupil's answer isn't a number")
       if step == masks {
         spelled = right
-        return "{(right + 1 + Int(slip) % (coins - 1)) % coins}"
+        return "{other_than(right, slip, coins)}"
       }
 
       match counts[step] {
@@ -515,7 +514,7 @@ test "whichever counts are missed, the coins to count are in view at 80 by 24" w
 
   // The largest number makes the longest correction, which takes two lines of the screen.
   slip = each("?", "{Int.max_value()}")
-  (command, first_count) = guided_first_count(masks)
+  (command, first_count) = each_round(masks, is_guided: true)
   with_tool(() => {
     printed = pupil.sit_through("{command} --seed 1", (index, answer) => {
       step = index - first_count
@@ -561,7 +560,7 @@ test "an unguided round names just the masks that a number has wrong" (seed: u64
   masks = 1 + Int(seed % 6)
   coins = 1 << masks
   misjudged = 1 + Int(slip) % (coins - 1)
-  (command, step) = unguided_number_step(masks)
+  (command, step) = each_round(masks, is_guided: false)
   with_tool(() => {
     screen = sit_up_to("{command} --seed {seed}", step, right => "{right ^ misjudged}")
     blamed = number_correction(screen).lines().filter(line => line.starts_with("Mask "))
@@ -575,7 +574,7 @@ test "an unguided round shows any number that's too large just what ? shows" (
 ) with scenarios {
   masks = 1 + Int(seed % 6)
   coins = 1 << masks
-  (command, step) = unguided_number_step(masks)
+  (command, step) = each_round(masks, is_guided: false)
   with_tool(() => {
     asked = sit_up_to("{command} --seed {seed}", step, _ => "?")
     working = asked.cut_text("spell? \n").1 else panic("no working was shown")
@@ -583,18 +582,6 @@ test "an unguided round shows any number that's too large just what ? shows" (
     expect number_correction(screen)
       == "No, {coins} coins can only spell 0 to {coins - 1}.\n\n{working.cut_text("\n\nWh").0}"
   })
-}
-
-// Gives each command that plays an unguided round, with the index of the reply that's its number.
-fn unguided_number_step(masks: Int) -> (Text, Int) {
-  // A lesson starts with two presses of Enter and two guided rounds.
-  unguided_drills = 2 + 2 * (masks + 2)
-  each(
-    ("practice --rounds 1 --coins {1 << masks} --role read", 0),
-    ("practice --rounds 1 --coins {1 << masks} --role turn", 0),
-    ("learn --lesson {masks}", unguided_drills),
-    ("learn --lesson {masks}", unguided_drills + 2),
-  )
 }
 
 // Answers right up to a step, types what `reply` makes of that step's number, and then stops.
@@ -611,10 +598,6 @@ fn number_correction(screen: Str) -> Text {
   [_, rest] = screen.split_text("What number does the tray spell? No, ").list()
     else panic("there wasn't just one wrong number")
   "No, {rest.cut_text("\n\nWh").0}"
-}
-
-fn weights_in(number: Int) -> List<Int> {
-  [1, 2, 4, 8, 16, 32].filter(weight => (number & weight) != 0)
 }
 
 fn sum_line(spelled: Int) -> Text {
@@ -1578,7 +1561,7 @@ test "turn refuses a name that could be black or blue, on any tray" with scenari
 // Returns replies that don't name just one secret, each with whether it fits several. They're made
 // of every start of a color and of an animal, in either order, and of some words that are neither.
 fn unclear_names() -> List<(Text, Bool)> {
-  names = List.filled_by(64, secret => pupil.name_of(secret))
+  names = List.filled_by(64, secret => name_of(secret))
   var words = Set<Text>()
   words.extend(["x", "bx", "blx", "eels"])
   for word in names.join(" ").words() {
@@ -1929,7 +1912,7 @@ fn sit_naming(arguments: Str, first: Int, typing: fn(Str) -> Text) -> Text {
   pupil.sit_through(arguments, (_, answer) => {
     if not answer.contains(" ") { return answer }
     named += 1
-    if named == 1 { typing(pupil.name_of(first)) } else { typing(answer) }
+    if named == 1 { typing(name_of(first)) } else { typing(answer) }
   })
 }
 
@@ -1952,7 +1935,7 @@ test "a rehearsal or turn prints the same for a short name as for the full one" 
   shortening: Shortening,
 ) with scenarios {
   coins = each(2, 16, 64)
-  name = pupil.name_of(secret % 64)
+  name = name_of(secret % 64)
   short = shortening.apply(name)
   rehearse = "rehearse Ann Bob --rounds 1 --coins {coins} --seed {seed}"
   turn = "turn {letters(coins, seed)}"

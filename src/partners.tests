@@ -1,7 +1,8 @@
 // Two conjurors for the tests, who slip as they're told to and keep their own score. Like the
 // pupil, they see only the screen and call none of the program's code.
 import server/scenarios { HostProcess, start_command }
-import ./pupil { heads_drawn, name_of }
+import ./by_hand { name_of, other_than, spelled_by, weights_in }
+import ./pupil { heads_drawn }
 
 // What each does in one round. The last two are only used if that conjuror slipped.
 pub data Plan { coin: Coin, naming: Naming, turner_makes: Making, reader_makes: Making }
@@ -128,10 +129,7 @@ fn own_up(
     }
     :off_by(slip) => {
       made = other_than(spelled, slip, coins)
-      for weight in [1, 2, 4, 8, 16, 32] {
-        if made / weight % 2 != spelled / weight % 2 { conjuror.slips.push("mask {weight}") }
-      }
-
+      for weight in weights_in(made ^ spelled) { conjuror.slips.push("mask {weight}") }
       "{made}"
     }
     :too_large(excess) => "{coins + excess}"
@@ -171,14 +169,4 @@ fn reply(process: HostProcess, question: Str, line: Str) -> Text {
   process.type_text("{line}\n")
   _ = process.wait_for_exit(1s)
   process.stdout().trim_prefix(before)
-}
-
-fn spelled_by(heads: [Int]) -> Int {
-  var spelled = 0
-  for coin in heads { spelled ^= coin }
-  spelled
-}
-
-fn other_than(right: Int, slip: u8, coins: Int) -> Int {
-  (right + 1 + Int(slip) % (coins - 1)) % coins
 }

@@ -1,6 +1,7 @@
 // A pupil for the tests, who sees only the screen and calls none of the program's code. It works
 // coin by coin.
 import server/scenarios { start_command }
+import ./by_hand { count_under, name_of, spelled_by }
 
 // Runs a command to its end, and returns what it printed. `reply` gets each question's index and
 // the pupil's answer to it, and returns what to type.
@@ -25,13 +26,8 @@ fn answer_to(screen: Str) -> Text {
     else panic("no tray was dealt")
 
   heads = heads_drawn(lines[scene + 3..])
-  var spelled = 0
-  for coin in heads { spelled ^= coin }
-
-  if question.starts_with("How many heads") {
-    weight = number_in(question)
-    return "{heads.count(coin => (coin & weight) != 0)}"
-  }
+  spelled = spelled_by(heads)
+  if question.starts_with("How many heads") { return "{count_under(number_in(question), heads)}" }
 
   if question.starts_with("What number") { return "{spelled}" }
   if question.starts_with("Which coin") {
@@ -42,12 +38,6 @@ fn answer_to(screen: Str) -> Text {
 
   expect question == "What is the secret called? "
   name_of(spelled)
-}
-
-pub fn name_of(secret: Int) -> Text {
-  colors = "black red orange yellow green blue purple white".words().list()
-  animals = "ant bear cat dog eel fox goat hare".words().list()
-  "{colors[secret / 8]} {animals[secret % 8]}"
 }
 
 // Returns the positions of the heads, in the rows down to the first blank line.

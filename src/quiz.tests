@@ -1,3 +1,5 @@
+import ./by_hand { count_under, heads_in, weights }
+
 test "a guided round asks about each mask first" {
   tray = Tray(4, 0b0110)
   expect Round(:read, tray, 1).questions(true) == [:count(0), :count(1), :number, :name]
@@ -118,11 +120,7 @@ test "replies" {
 
 test "only the count of the heads under a mask is marked right" (word: u64, mask: Mask) {
   round = Round(each(Role.all), Tray(each(2, 8, 64), word), 1)
-  var count = 0
-  for coin in 0..round.tray.coins {
-    count += Int((round.tray.heads >> coin) & 1 == 1 and (coin / 2.pow(mask)) % 2 == 1)
-  }
-
+  count = count_under(weights[mask], heads_in(round.tray.coins, round.tray.heads))
   for answer in 0..=64 {
     expect round.is_right(:count(mask), answer) == (answer == count)
   }

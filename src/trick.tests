@@ -1,3 +1,5 @@
+import ./by_hand { count_under, heads_in, weights }
+
 test "a single head spells its own position" {
   coin = each(0..64)
   expect read(u64(1) << coin) == coin
@@ -25,10 +27,5 @@ test "coin 0 is turned if the tray already spells the secret" (heads: Heads) {
 }
 
 test "a mask counts the heads whose position includes its weight" (heads: Heads, mask: Mask) {
-  var count = 0
-  for coin in 0..64 {
-    count += Int(is_heads(heads, coin) and (coin / 2.pow(mask)) % 2 == 1)
-  }
-
-  expect heads_under(heads, mask) == count
+  expect heads_under(heads, mask) == count_under(weights[mask], heads_in(64, heads))
 }
