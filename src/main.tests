@@ -1,188 +1,21 @@
-// These tests run the real main on a simulated machine.
-import shlex
+// Runs the real main on a simulated machine. The tests of each command are in commands/.
 import server/scenarios { run_command, start_command }
 import ./by_hand { heads_in, letters, name_of, other_than, spelled_by, weights_in }
 import ./partners
 import ./pupil
 
-fn with_tool(scene: fn()) { scenarios.run(main, autostart: false, scene) }
+pub fn with_tool(scene: fn()) { scenarios.run(main, autostart: false, scene) }
 
-fn output_of(arguments: Str, input: Str = "") -> Text {
+pub fn output_of(arguments: Str, input: Str = "") -> Text {
   result = run_command(arguments, input: input)
   expect result.exit_code == 0 and result.stderr == ""
   result.stdout
 }
 
-fn expect_refused(arguments: Str, message: Str) {
+pub fn expect_refused(arguments: Str, message: Str) {
   result = run_command(arguments)
   expect result.exit_code == 2 and result.stdout == ""
   expect result.stderr.contains(message)
-}
-
-test "read names the secret" with scenarios {
-  with_tool(() => {
-    expect output_of("read TTHHTHTT").ends_with("Secret 4 is black eel.\n")
-  })
-}
-
-test "turn takes a secret by name or by number" with scenarios {
-  with_tool(() => {
-    expect output_of("turn TTHHTHTT black-goat").ends_with("Turn coin 2, which leaves:\nTTTHTHTT\n")
-    expect output_of("turn TTHHTHTT 4").ends_with("Turn coin 0, which leaves:\nHTHHTHTT\n")
-  })
-}
-
-test "turn names the one coin that it turns, and read then gets the secret" (
-  word: u64,
-  whispered: u8,
-) with scenarios {
-  coins = each(2, 4, 8, 16, 32, 64)
-  secret = Int(whispered) % coins
-  coin = spelled_by(heads_in(coins, word)) ^ secret
-  left = letters(coins, word ^ (u64(1) << coin))
-  with_tool(() => {
-    screen = output_of("turn {letters(coins, word)} {secret}").replace("/", "")
-    expect screen.ends_with("Turn coin {coin}, which leaves:\n{left}\n")
-    expect output_of("read {left}").contains("\nSecret {secret} is ")
-  })
-}
-
-test "secrets lists them all" with scenarios {
-  with_tool(() => {
-    expect output_of("secrets")
-      .ends_with("white     56    57    58    59    60    61    62    63\n")
-  })
-}
-
-test "a bad tray or secret is refused" with scenarios {
-  with_tool(() => {
-    expect_refused("read HTH", "2, 4, 8, 16, 32 or 64 letters")
-    expect_refused("turn HT pink-cat", "SECRET has to be a name")
-    expect_refused("turn HTHT 4", "4 coins can only pass secrets 0 to 3")
-  })
-}
-
-test "a word with a digit left out is refused" with scenarios {
-  with_tool(() => {
-    expect output_of("read 0x9e3779b97f4a7c15").ends_with(" is black dog.\n")
-    expect_refused("read 0x9e379b97f4a7c15", "a word needs 16 digits, and this has 15")
-  })
-}
-
-test "a word of any other length is told its length, before the secret is looked at"
-    with scenarios {
-  digit = each("0", "F")
-  with_tool(() => {
-    for count in 1..=33 {
-      if count == 16 { continue }
-      message = "a word needs 16 digits, and this has {count} ("
-      expect_refused("read 0x{digit.repeat(count)}", message)
-      expect_refused("turn 0x{digit.repeat(count)} 1", message)
-    }
-
-    expect_refused("turn 0x2c gx", "a word needs 16 digits, and this has 2")
-  })
-}
-
-test "a word with its leading zeros is read as the same tray in letters" (word: u64)
-    with scenarios {
-  heads = each(word, 0x2c, u64.max_value())
-  with_tool(() => {
-    expect output_of("read 0x{heads.hex(16).upper_ascii()}")
-      == output_of("read {letters(64, heads)}")
-  })
-}
-
-test "the word that a refusal gives as an example can be read" with scenarios {
-  with_tool(() => {
-    example = run_command("read 0x").stderr.words().first_where(word => word.starts_with("0x"))
-      else panic("no example was given")
-    expect output_of("read {example}").contains("\nSecret ")
-  })
-}
-
-test "uneven rows are refused, with their lengths" with scenarios {
-  with_tool(() => {
-    expect_refused("read TTHTHTT/HTTTTTTTH", "the rows are uneven: 7, 9")
-    expect_refused("turn 'TTHHTHTT HHTTHTH TTTTHHHH HTHTHTHT' 5", "the rows are uneven: 8, 7, 8, 8")
-  })
-}
-
-test "spaces don't end a row if slashes do" with scenarios {
-  with_tool(() => {
-    screen = output_of("read 'TTH HTHTT/ H T T T T T T H /'")
-    expect screen == output_of("read TTHHTHTTHTTTTTTH")
-    expect screen.ends_with("Secret 3 is black dog.\n")
-  })
-}
-
-// Ways to type a tray, by what goes between its rows and between the coins in a row.
-table Typing     | between_rows: Str | between_coins: Str {
-  spaces         | " "               | ""
-  tabs           | "\t "             | ""
-  slashes        | "/"               | ""
-  spaced_slashes | " / / "           | " "
-  lines          | "\n"              | " "
-  blank_lines    | "\r\n\r\n"        | "\t"
-}
-
-// Returns rows of these lengths as one argument. The margin goes before and after all the letters.
-fn typed(lengths: [Int], word: u64, typing: Typing, margin: Str) -> Text {
-  var faces = word
-  rows = lengths.map(length => {
-    row = letters(length, faces)
-    faces = faces.rotate_right(length % 64)
-    row.char_list().map(letter => "{letter}").join(typing.between_coins)
-  })
-
-  shlex.join(["{margin}{rows.join(typing.between_rows)}{margin}"])
-}
-
-type RowLength = Int where 1 <= it <= 9
-
-test "however uneven rows are typed, they're refused with every length" (
-  drawn: List<RowLength>,
-  word: u64,
-  typing: Typing,
-) with scenarios {
-  // The rows are tried as they are, and with a last one that makes them up to a tray's size.
-  var lengths = drawn.map(length => Int(length))
-  if each(false, true)
-      and [4, 8, 16, 32, 64].first_where(coins => coins > drawn.sum()) is some(coins) {
-    lengths.push(coins - drawn.sum())
-  }
-
-  if lengths.min() == lengths.max() { return }
-  tray = typed(lengths, word, typing, margin: each("", " /\n"))
-  message = "the rows are uneven: {lengths.map(length => "{length}").join(", ")} ("
-  with_tool(() => {
-    expect_refused("read {tray}", message)
-    expect_refused("turn {tray} 1", message)
-  })
-}
-
-test "however even rows are typed, they're read as the letters alone" (
-  word: u64,
-  shape: u8,
-  typing: Typing,
-) with scenarios {
-  masks = 1 + Int(shape) % 6
-  length = 1 << (Int(shape) / 6 % (masks + 1))
-  coins = 1 << masks
-  tray = typed(List.filled(coins / length, length), word, typing, margin: each("", " /\n"))
-  with_tool(() => {
-    expect output_of("read {tray}") == output_of("read {letters(coins, word)}")
-    expect output_of("turn {tray} 1") == output_of("turn {letters(coins, word)} 1")
-  })
-}
-
-test "check reports its seed and how many trays it tried" with scenarios {
-  with_tool(() => {
-    lines = output_of("check --trays 50 --seed 7").lines().map(line => Text(line))
-    expect lines[0].ends_with("with seed 7.") and lines[1].starts_with("Tried 50 trays in ")
-    expect lines[2].starts_with("All is well")
-    expect_refused("check --trays 0", "--trays")
-  })
 }
 
 test "check exits with 1 just when it says FAILED" (report: self_check.Report) with scenarios {
@@ -1847,48 +1680,6 @@ test "a rehearsal's verdict repeats a short name in full" with scenarios {
       Bob: 1 of 1 turned right, 1 of 1 read right.
 
       """
-  })
-}
-
-test "turn takes a short name, and prints it in full" with scenarios {
-  with_tool(() => {
-    expect output_of("turn TTHHTHTT/HTTTTTHT rd") == """
-            0 1 2 3 4 5 6 7
-         0  ○ ○ ● ● ○ ● ○ ○
-         8  ● ○ ○ ○ ○ ○ ● ○
-
-            mask 1              mask 2              mask 4
-            0 1 2 3 4 5 6 7     0 1 2 3 4 5 6 7     0 1 2 3 4 5 6 7
-         0  · ○ · ● · ● · ○     · · ● ● · · ○ ○     · · · · ○ ● ○ ○
-         8  · ○ · ○ · ○ · ○     · · ○ ○ · · ● ○     · · · · ○ ○ ● ○
-            2 heads: even       3 heads: odd        2 heads: even
-
-            mask 8
-            0 1 2 3 4 5 6 7
-         0  · · · · · · · ·
-         8  ● ○ ○ ○ ○ ○ ● ○
-            2 heads: even
-
-      Only mask 2 is odd, so the tray spells 2.
-
-      To pass red dog, which is secret 11, put a 1 wherever the two differ:
-
-                    8  4  2  1
-            tray    0  0  1  0  = 2
-            secret  1  0  1  1  = 11
-            coin    1  0  0  1  = 9
-
-      Turn coin 9, which leaves:
-      TTHHTHTT/HHTTTTHT
-
-      """
-  })
-}
-
-test "turn refuses a short name that's too large for the tray, or that isn't one" with scenarios {
-  with_tool(() => {
-    expect_refused("turn TTHHTHTT r-a", "8 coins can only pass secrets 0 to 7")
-    expect_refused("turn 0x000000000000002c gx", "SECRET has to be a name")
   })
 }
 

@@ -1,0 +1,75 @@
+// `onecoin turn`. The ways to type its tray are in read.tests, and its secret in names.tests.
+import server/scenarios
+import /src/by_hand { heads_in, letters, spelled_by }
+import /src/main { expect_refused, output_of, with_tool }
+
+test "turn takes a secret by name or by number" with scenarios {
+  with_tool(() => {
+    expect output_of("turn TTHHTHTT black-goat").ends_with("Turn coin 2, which leaves:\nTTTHTHTT\n")
+    expect output_of("turn TTHHTHTT 4").ends_with("Turn coin 0, which leaves:\nHTHHTHTT\n")
+  })
+}
+
+test "turn names the one coin that it turns, and read then gets the secret" (
+  word: u64,
+  whispered: u8,
+) with scenarios {
+  coins = each(2, 4, 8, 16, 32, 64)
+  secret = Int(whispered) % coins
+  coin = spelled_by(heads_in(coins, word)) ^ secret
+  left = letters(coins, word ^ (u64(1) << coin))
+  with_tool(() => {
+    screen = output_of("turn {letters(coins, word)} {secret}").replace("/", "")
+    expect screen.ends_with("Turn coin {coin}, which leaves:\n{left}\n")
+    expect output_of("read {left}").contains("\nSecret {secret} is ")
+  })
+}
+
+test "turn takes a short name, and prints it in full" with scenarios {
+  with_tool(() => {
+    expect output_of("turn TTHHTHTT/HTTTTTHT rd") == """
+            0 1 2 3 4 5 6 7
+         0  ○ ○ ● ● ○ ● ○ ○
+         8  ● ○ ○ ○ ○ ○ ● ○
+
+            mask 1              mask 2              mask 4
+            0 1 2 3 4 5 6 7     0 1 2 3 4 5 6 7     0 1 2 3 4 5 6 7
+         0  · ○ · ● · ● · ○     · · ● ● · · ○ ○     · · · · ○ ● ○ ○
+         8  · ○ · ○ · ○ · ○     · · ○ ○ · · ● ○     · · · · ○ ○ ● ○
+            2 heads: even       3 heads: odd        2 heads: even
+
+            mask 8
+            0 1 2 3 4 5 6 7
+         0  · · · · · · · ·
+         8  ● ○ ○ ○ ○ ○ ● ○
+            2 heads: even
+
+      Only mask 2 is odd, so the tray spells 2.
+
+      To pass red dog, which is secret 11, put a 1 wherever the two differ:
+
+                    8  4  2  1
+            tray    0  0  1  0  = 2
+            secret  1  0  1  1  = 11
+            coin    1  0  0  1  = 9
+
+      Turn coin 9, which leaves:
+      TTHHTHTT/HHTTTTHT
+
+      """
+  })
+}
+
+test "turn refuses what isn't a secret, and one that's too large for the tray" with scenarios {
+  with_tool(() => {
+    expect_refused("turn HT pink-cat", "SECRET has to be a name")
+    expect_refused("turn HTHT 4", "4 coins can only pass secrets 0 to 3")
+  })
+}
+
+test "turn refuses a short name that's too large for the tray, or that isn't one" with scenarios {
+  with_tool(() => {
+    expect_refused("turn TTHHTHTT r-a", "8 coins can only pass secrets 0 to 7")
+    expect_refused("turn 0x000000000000002c gx", "SECRET has to be a name")
+  })
+}
