@@ -56,3 +56,13 @@ pub fn heads_drawn(rows: [Str]) -> List<Int> {
 pub fn number_in(line: Str) -> Int {
   line.bytes.filter(byte => byte.is_digit()).parse_digits(10) else panic("no number in the line")
 }
+
+// Returns the role and the size of each round that's on the screen, as in "turn 16, guided".
+pub fn rounds_played(screen: Str, heading: Str) -> List<Text> {
+  screen.split_text("\n{heading} ").list()[1..].map(round => {
+    parts = round.split_text("\n\n").list()
+    role = if parts[0].contains("The audience whispers") { "turn" } else { "read" }
+    coins = parts[1].count("●") + parts[1].count("○")
+    if parts[2].starts_with("How many heads") { "{role} {coins}, guided" } else { "{role} {coins}" }
+  })
+}
