@@ -4,7 +4,7 @@ import /src/by_hand { letters, name_of }
 import /src/main { expect_refused, output_of, with_tool }
 import /src/pupil
 
-pub const three_letters = "Black and blue need three letters: type bla or blu."
+const three_letters = "Black and blue need three letters: type bla or blu."
 
 // Which short form of a name is typed.
 data Shortening { color_cut: u8, animal_cut: u8, is_hyphenated: Bool, is_upper: Bool }

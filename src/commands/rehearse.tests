@@ -2,14 +2,7 @@
 import server/scenarios { start_command }
 import /src/main { expect_refused, output_of, with_tool }
 import /src/partners
-import ./names { three_letters }
-
-const wipe = "\u{1b}[H\u{1b}[2J\u{1b}[3J"
-
-const rehearsal_opening = """
-  ● is heads and ○ is tails. A coin's number is its row's plus its column's.
-  Nothing is marked until you have both answered. Type q to stop.
-  """
+import ./transcripts { transcript, wipe }
 
 type Plans = List<partners.Plan> where 1 <= it.size <= 12
 
@@ -55,78 +48,10 @@ test "a seed deals a rehearsal what it deals a turner's practice" (seed: u64, co
 test "a rehearsal with no slips passes each secret, and swaps the roles" with scenarios {
   with_tool(() => {
     replies = "\n56\n\nblue ant\n\n9\n\nGreen-Cat\n"
-    expect output_of("rehearse Ann Bob --rounds 2 --seed 3", replies) == """
-      {rehearsal_opening}
-
-      Round 1 of 2: Ann turns, and Bob reads.
-
-      Ann, press Enter when Bob has looked away. The audience whispers "blue ant", and lays out:
-
-            0 1 2 3 4 5 6 7
-         0  ○ ○ ○ ○ ○ ○ ● ●
-         8  ○ ○ ● ● ○ ○ ○ ●
-        16  ○ ● ● ○ ○ ● ● ○
-        24  ● ○ ● ○ ○ ● ● ●
-        32  ○ ● ○ ● ● ○ ● ●
-        40  ● ● ○ ● ○ ● ○ ●
-        48  ● ○ ● ● ○ ○ ● ●
-        56  ○ ○ ○ ○ ● ● ○ ●
-
-      Which coin do you turn? {wipe}
-      Bob, press Enter to walk in. Your partner has turned a coin. You walk in and see:
-
-            0 1 2 3 4 5 6 7
-         0  ○ ○ ○ ○ ○ ○ ● ●
-         8  ○ ○ ● ● ○ ○ ○ ●
-        16  ○ ● ● ○ ○ ● ● ○
-        24  ● ○ ● ○ ○ ● ● ●
-        32  ○ ● ○ ● ● ○ ● ●
-        40  ● ● ○ ● ○ ● ○ ●
-        48  ● ○ ● ● ○ ○ ● ●
-        56  ● ○ ○ ○ ● ● ○ ●
-
-      What is the secret called?{" "}
-      The audience whispered "blue ant".
-      Ann turned coin 56 in 0 s, and Bob said "blue ant" in 0 s.
-      The secret was passed.
-
-      Round 2 of 2: Bob turns, and Ann reads.
-
-      Bob, press Enter when Ann has looked away. The audience whispers "green cat", and lays out:
-
-            0 1 2 3 4 5 6 7
-         0  ● ○ ○ ○ ● ○ ● ○
-         8  ● ○ ● ● ● ● ● ●
-        16  ● ○ ○ ● ○ ● ○ ○
-        24  ○ ● ○ ○ ● ● ○ ○
-        32  ● ● ○ ● ● ● ● ●
-        40  ○ ● ○ ● ○ ○ ○ ○
-        48  ○ ○ ○ ○ ○ ● ● ●
-        56  ● ● ● ○ ● ● ○ ○
-
-      Which coin do you turn? {wipe}
-      Ann, press Enter to walk in. Your partner has turned a coin. You walk in and see:
-
-            0 1 2 3 4 5 6 7
-         0  ● ○ ○ ○ ● ○ ● ○
-         8  ● ● ● ● ● ● ● ●
-        16  ● ○ ○ ● ○ ● ○ ○
-        24  ○ ● ○ ○ ● ● ○ ○
-        32  ● ● ○ ● ● ● ● ●
-        40  ○ ● ○ ● ○ ○ ○ ○
-        48  ○ ○ ○ ○ ○ ● ● ●
-        56  ● ● ● ○ ● ● ○ ○
-
-      What is the secret called?{" "}
-      The audience whispered "green cat".
-      Bob turned coin 9 in 0 s, and Ann said "green cat" in 0 s.
-      The secret was passed.
-
-      You passed 2 of 2 secrets.
-      Ann: 1 of 1 turned right, 1 of 1 read right.
-      Bob: 1 of 1 turned right, 1 of 1 read right.
-
-      """
+    screen = output_of("rehearse Ann Bob --rounds 2 --seed 3", replies)
+    expect screen.count("\nThe secret was passed.\n") == 2
+    expect screen.contains("\nRound 2 of 2: Bob turns, and Ann reads.\n")
+    expect screen == transcript("rehearse_no_slips")
   })
 }
 
@@ -160,48 +85,11 @@ test "only a coin on the tray or a secret's name is an answer, and the rest cost
     with scenarios {
   with_tool(() => {
     replies = "\nnone\n?\n8\n4\n\n5\n?\nwhite hare\neh\n5\n"
-    expect output_of("rehearse Ann Bob --coins 8 --rounds 1 --seed 2", replies) == """
-      {rehearsal_opening}
-
-      Round 1 of 1: Ann turns, and Bob reads.
-
-      Ann, press Enter when Bob has looked away. The audience whispers "black fox", and lays out:
-
-            0 1 2 3 4 5 6 7
-         0  ● ● ● ○ ● ○ ● ○
-
-      Which coin do you turn? Type a coin from 0 to 7, or q to stop.
-
-      Which coin do you turn? Type a coin from 0 to 7, or q to stop.
-
-      Which coin do you turn? Type a coin from 0 to 7, or q to stop.
-
-      Which coin do you turn? {wipe}
-      Bob, press Enter to walk in. Your partner has turned a coin. You walk in and see:
-
-            0 1 2 3 4 5 6 7
-         0  ● ● ● ○ ○ ○ ● ○
-
-      What is the secret called? Type a color and an animal, or q to stop.
-
-      What is the secret called? Type a color and an animal, or q to stop.
-
-      What is the secret called?{" "}
-      The audience whispered "black fox".
-      Ann turned coin 4 in 0 s, and Bob said "white hare" in 0 s.
-      The secret was lost: Ann turned the right coin, and Bob slipped.
-
-      Bob, what number did you make the tray? Type a number, ? to be shown, or q to stop.
-
-      Bob, what number did you make the tray? Right.
-
-      No, that is secret 63. Secret 5 is black fox: black is 0, and fox adds 5.
-
-      You passed 0 of 1 secret.
-      Ann: 1 of 1 turned right, 0 of 0 read right.
-      Bob: 0 of 0 turned right, 0 of 1 read right. Slips: name (1).
-
-      """
+    screen = output_of("rehearse Ann Bob --coins 8 --rounds 1 --seed 2", replies)
+    expect screen.count("Type a coin from 0 to 7, or q to stop.") == 3
+    expect screen.count("Type a color and an animal, or q to stop.") == 2
+    expect screen.contains("\nAnn: 1 of 1 turned right")
+    expect screen == transcript("rehearse_unclear_replies")
   })
 }
 
@@ -256,293 +144,49 @@ test "stopping before the reader has answered scores nothing, and gives nothing 
 test "a rehearsal's verdict repeats a short name in full" with scenarios {
   with_tool(() => {
     replies = "\n5\n\nRC\n\n3\n\nwh ha\n8\n"
-    expect output_of("rehearse Ann Bob --coins 16 --rounds 2 --seed 3", replies) == """
-      {rehearsal_opening}
-
-      Round 1 of 2: Ann turns, and Bob reads.
-
-      Ann, press Enter when Bob has looked away. The audience whispers "red cat", and lays out:
-
-            0 1 2 3 4 5 6 7
-         0  ○ ○ ○ ○ ○ ○ ● ●
-         8  ○ ○ ● ● ○ ○ ○ ●
-
-      Which coin do you turn? {wipe}
-      Bob, press Enter to walk in. Your partner has turned a coin. You walk in and see:
-
-            0 1 2 3 4 5 6 7
-         0  ○ ○ ○ ○ ○ ● ● ●
-         8  ○ ○ ● ● ○ ○ ○ ●
-
-      What is the secret called?{" "}
-      The audience whispered "red cat".
-      Ann turned coin 5 in 0 s, and Bob said "red cat" in 0 s.
-      The secret was passed.
-
-      Round 2 of 2: Bob turns, and Ann reads.
-
-      Bob, press Enter when Ann has looked away. The audience whispers "red ant", and lays out:
-
-            0 1 2 3 4 5 6 7
-         0  ● ○ ○ ○ ● ○ ● ○
-         8  ● ○ ● ● ● ● ● ●
-
-      Which coin do you turn? {wipe}
-      Ann, press Enter to walk in. Your partner has turned a coin. You walk in and see:
-
-            0 1 2 3 4 5 6 7
-         0  ● ○ ○ ● ● ○ ● ○
-         8  ● ○ ● ● ● ● ● ●
-
-      What is the secret called?{" "}
-      The audience whispered "red ant".
-      Bob turned coin 3 in 0 s, and Ann said "white hare" in 0 s.
-      The secret was lost: Bob turned the right coin, and Ann slipped.
-
-      Ann, what number did you make the tray? Right.
-
-      No, that is secret 63. Secret 8 is red ant: red is 8, and ant adds 0.
-
-      You passed 1 of 2 secrets.
-      Ann: 1 of 1 turned right, 0 of 1 read right. Slips: name (1).
-      Bob: 1 of 1 turned right, 1 of 1 read right.
-
-      """
+    screen = output_of("rehearse Ann Bob --coins 16 --rounds 2 --seed 3", replies)
+    expect screen.contains(`Bob said "red cat"`) and screen.contains(`Ann said "white hare"`)
+    expect screen == transcript("rehearse_short_names")
   })
 }
 
 test "a turner's wrong number is traced to its mask, and the reader isn't blamed" with scenarios {
   with_tool(() => {
-    replies = "\n1\n\nred goat\n11\n"
-    expect output_of("rehearse Ann Bob --coins 16 --rounds 1 --seed 3", replies) == """
-      {rehearsal_opening}
-
-      Round 1 of 1: Ann turns, and Bob reads.
-
-      Ann, press Enter when Bob has looked away. The audience whispers "red cat", and lays out:
-
-            0 1 2 3 4 5 6 7
-         0  ○ ○ ○ ○ ○ ○ ● ●
-         8  ○ ○ ● ● ○ ○ ○ ●
-
-      Which coin do you turn? {wipe}
-      Bob, press Enter to walk in. Your partner has turned a coin. You walk in and see:
-
-            0 1 2 3 4 5 6 7
-         0  ○ ● ○ ○ ○ ○ ● ●
-         8  ○ ○ ● ● ○ ○ ○ ●
-
-      What is the secret called?{" "}
-      The audience whispered "red cat".
-      Ann turned coin 1 in 0 s, and Bob said "red goat" in 0 s.
-      The secret was lost: Ann slipped, and Bob read the tray right.
-
-      Ann, what number did you make the tray? No, 11 goes wrong at mask 4.
-
-            mask 4
-            0 1 2 3 4 5 6 7
-         0  · · · · ○ ○ ● ●
-         8  · · · · ○ ○ ○ ●
-            3 heads: odd
-
-      Mask 4 is odd, but you left out its 4.
-      Add up the odd masks: the tray spells 1 + 2 + 4 + 8 = 15.
-
-                    8  4  2  1
-            tray    1  1  1  1  = 15
-            secret  1  0  1  0  = 10
-            coin    0  1  0  1  = 5
-
-      Put a 1 wherever the tray and the secret differ, and turn coin 5.
-
-      You passed 0 of 1 secret.
-      Ann: 0 of 1 turned right, 0 of 0 read right. Slips: mask 4 (1).
-      Bob: 0 of 0 turned right, 1 of 1 read right.
-
-      """
+    screen = output_of("rehearse Ann Bob --coins 16 --rounds 1 --seed 3", "\n1\n\nred goat\n11\n")
+    expect screen.contains("Ann, what number did you make the tray? No, 11 goes wrong at mask 4.")
+    expect screen.ends_with("\nBob: 0 of 0 turned right, 1 of 1 read right.\n")
+    expect screen == transcript("rehearse_turner_slips")
   })
 }
 
 test "? or a number that's too large is shown the working, and counts no slip" with scenarios {
   with_tool(() => {
     replies = "\n6\n\nblack bear\n?\n9\n"
-    expect output_of("rehearse Zoë 'The Great Al' --coins 8 --rounds 1 --seed 5", replies) == """
-      {rehearsal_opening}
-
-      Round 1 of 1: Zoë turns, and The Great Al reads.
-
-      Zoë, press Enter when The Great Al has looked away. The audience whispers "black eel", and lays out:
-
-            0 1 2 3 4 5 6 7
-         0  ● ○ ○ ● ○ ● ● ○
-
-      Which coin do you turn? {wipe}
-      The Great Al, press Enter to walk in. Your partner has turned a coin. You walk in and see:
-
-            0 1 2 3 4 5 6 7
-         0  ● ○ ○ ● ○ ● ○ ○
-
-      What is the secret called?{" "}
-      The audience whispered "black eel".
-      Zoë turned coin 6 in 0 s, and The Great Al said "black bear" in 0 s.
-      The secret was lost: Zoë and The Great Al both slipped.
-
-      Zoë, what number did you make the tray?{" "}
-      The Great Al, what number did you make the tray?{" "}
-      Zoë's working:
-
-            mask 1              mask 2              mask 4
-            0 1 2 3 4 5 6 7     0 1 2 3 4 5 6 7     0 1 2 3 4 5 6 7
-         0  · ○ · ● · ● · ○     · · ○ ● · · ● ○     · · · · ○ ● ● ○
-            2 heads: even       2 heads: even       2 heads: even
-
-      No mask is odd, so the tray spells 0.
-
-                    4  2  1
-            tray    0  0  0  = 0
-            secret  1  0  0  = 4
-            coin    1  0  0  = 4
-
-      Put a 1 wherever the tray and the secret differ, and turn coin 4.
-
-      The Great Al's working:
-      No, 8 coins can only spell 0 to 7.
-
-            mask 1              mask 2              mask 4
-            0 1 2 3 4 5 6 7     0 1 2 3 4 5 6 7     0 1 2 3 4 5 6 7
-         0  · ○ · ● · ● · ○     · · ○ ● · · ○ ○     · · · · ○ ● ○ ○
-            2 heads: even       1 head: odd         1 head: odd
-
-      Add up the odd masks: the tray spells 2 + 4 = 6.
-
-      Secret 6 is black goat: black is 0, and goat adds 6.
-
-      You passed 0 of 1 secret.
-      Zoë: 0 of 1 turned right, 0 of 0 read right.
-      The Great Al: 0 of 0 turned right, 0 of 1 read right.
-
-      """
+    screen = output_of("rehearse Zoë 'The Great Al' --coins 8 --rounds 1 --seed 5", replies)
+    expect screen.count("mask 1              mask 2              mask 4") == 2
+    expect not screen.contains("Slips:")
+    expect screen == transcript("rehearse_no_slip_counted")
   })
 }
 
 test "two slips that cancel don't pass the secret, and both are traced" with scenarios {
   with_tool(() => {
-    replies = "\n5\n\nblack fox\n1\n5\n"
-    expect output_of("rehearse Ann Bob --coins 8 --rounds 1 --seed 2", replies) == """
-      {rehearsal_opening}
-
-      Round 1 of 1: Ann turns, and Bob reads.
-
-      Ann, press Enter when Bob has looked away. The audience whispers "black fox", and lays out:
-
-            0 1 2 3 4 5 6 7
-         0  ● ● ● ○ ● ○ ● ○
-
-      Which coin do you turn? {wipe}
-      Bob, press Enter to walk in. Your partner has turned a coin. You walk in and see:
-
-            0 1 2 3 4 5 6 7
-         0  ● ● ● ○ ● ● ● ○
-
-      What is the secret called?{" "}
-      The audience whispered "black fox".
-      Ann turned coin 5 in 0 s, and Bob said "black fox" in 0 s.
-      Ann and Bob both slipped. The slips cancelled, so it doesn't count as passed.
-
-      Ann, what number did you make the tray?{" "}
-      Bob, what number did you make the tray?{" "}
-      Ann's working:
-      Right.
-
-      No, your partner would read black eel, which is secret 4.
-      Your 5 goes wrong in column 1.
-      That's the secret's own number. Combine it with the tray's.
-
-                    4  2  1
-            tray    0  0  1  = 1
-            secret  1  0  1  = 5
-            coin    1  0  0  = 4
-
-      Put a 1 wherever the tray and the secret differ, and turn coin 4.
-
-      Bob's working:
-      No, 5 goes wrong at mask 1.
-
-            mask 1
-            0 1 2 3 4 5 6 7
-         0  · ● · ○ · ● · ○
-            2 heads: even
-
-      Mask 1 is even, but you added its 1.
-      Only mask 4 is odd, so the tray spells 4.
-
-      Secret 4 is black eel: black is 0, and eel adds 4.
-
-      You passed 0 of 1 secret.
-      Ann: 0 of 1 turned right, 0 of 0 read right. Slips: coin (1).
-      Bob: 0 of 0 turned right, 0 of 1 read right. Slips: mask 1 (1).
-
-      """
+    screen = output_of("rehearse Ann Bob --coins 8 --rounds 1 --seed 2", "\n5\n\nblack fox\n1\n5\n")
+    expect screen.contains("The slips cancelled, so it doesn't count as passed.")
+    expect screen.contains("Slips: coin (1).") and screen.contains("Slips: mask 1 (1).")
+    expect screen == transcript("rehearse_slips_cancel")
   })
 }
 
 test "when both slipped, both give their number before either is shown any working" with scenarios {
   with_tool(() => {
-    replies = "\n3\n\nbla a\n1\n0\n"
-    expect output_of("rehearse Ann Bob --coins 8 --rounds 1 --seed 2", replies) == """
-      {rehearsal_opening}
-
-      Round 1 of 1: Ann turns, and Bob reads.
-
-      Ann, press Enter when Bob has looked away. The audience whispers "black fox", and lays out:
-
-            0 1 2 3 4 5 6 7
-         0  ● ● ● ○ ● ○ ● ○
-
-      Which coin do you turn? {wipe}
-      Bob, press Enter to walk in. Your partner has turned a coin. You walk in and see:
-
-            0 1 2 3 4 5 6 7
-         0  ● ● ● ● ● ○ ● ○
-
-      What is the secret called?{" "}
-      The audience whispered "black fox".
-      Ann turned coin 3 in 0 s, and Bob said "black ant" in 0 s.
-      The secret was lost: Ann and Bob both slipped.
-
+    screen = output_of("rehearse Ann Bob --coins 8 --rounds 1 --seed 2", "\n3\n\nbla a\n1\n0\n")
+    expect screen.contains("""
       Ann, what number did you make the tray?{" "}
       Bob, what number did you make the tray?{" "}
       Ann's working:
-      Right.
-
-      No, your partner would read black cat, which is secret 2.
-      Your 3 goes wrong in columns 1, 2 and 4.
-
-                    4  2  1
-            tray    0  0  1  = 1
-            secret  1  0  1  = 5
-            coin    1  0  0  = 4
-
-      Put a 1 wherever the tray and the secret differ, and turn coin 4.
-
-      Bob's working:
-      No, 0 goes wrong at mask 2.
-
-            mask 2
-            0 1 2 3 4 5 6 7
-         0  · · ● ● · · ● ○
-            3 heads: odd
-
-      Mask 2 is odd, but you left out its 2.
-      Only mask 2 is odd, so the tray spells 2.
-
-      Secret 2 is black cat: black is 0, and cat adds 2.
-
-      You passed 0 of 1 secret.
-      Ann: 0 of 1 turned right, 0 of 0 read right. Slips: coin (1).
-      Bob: 0 of 0 turned right, 0 of 1 read right. Slips: mask 2 (1).
-
-      """
+      """)
+    expect screen == transcript("rehearse_both_slip")
   })
 }
 
@@ -564,77 +208,18 @@ test "stopping at the turner's number asks the reader nothing, and shows no work
 test "stopping at the reader's number still shows and counts the turner's" with scenarios {
   with_tool(() => {
     replies = "\n3\n\nba\nbx\nbla a\n3\neh\nq\n"
-    expect output_of("rehearse Ann Bob --coins 8 --rounds 2 --seed 2", replies).ends_with("""
-      What is the secret called? {three_letters}
-
-      What is the secret called? Type a color and an animal, or q to stop.
-
-      What is the secret called?{" "}
-      The audience whispered "black fox".
-      Ann turned coin 3 in 0 s, and Bob said "black ant" in 0 s.
-      The secret was lost: Ann and Bob both slipped.
-
-      Ann, what number did you make the tray?{" "}
-      Bob, what number did you make the tray? Type a number, ? to be shown, or q to stop.
-
-      Bob, what number did you make the tray?{" "}
-      Ann's working:
-      No, 3 goes wrong at mask 2.
-
-            mask 2
-            0 1 2 3 4 5 6 7
-         0  · · ● ○ · · ● ○
-            2 heads: even
-
-      Mask 2 is even, but you added its 2.
-      Only mask 1 is odd, so the tray spells 1.
-
-                    4  2  1
-            tray    0  0  1  = 1
-            secret  1  0  1  = 5
-            coin    1  0  0  = 4
-
-      Put a 1 wherever the tray and the secret differ, and turn coin 4.
-
-      You passed 0 of 1 secret.
-      Ann: 0 of 1 turned right, 0 of 0 read right. Slips: mask 2 (1).
-      Bob: 0 of 0 turned right, 0 of 1 read right.
-
-      """)
+    screen = output_of("rehearse Ann Bob --coins 8 --rounds 2 --seed 2", replies)
+    expect screen.contains("\nAnn's working:\nNo, 3 goes wrong at mask 2.\n")
+    expect screen.contains("Slips: mask 2 (1).") and not screen.contains("Bob's working")
+    expect screen == transcript("rehearse_stop_at_readers_number")
   })
 }
 
 test "a round that's stopped in its tracing is still scored" with scenarios {
   with_tool(() => {
-    replies = "\n2\n\nblack cat\n"
-    expect output_of("rehearse Ann Bob --coins 4 --rounds 3 --seed 9", replies) == """
-      {rehearsal_opening}
-
-      Round 1 of 3: Ann turns, and Bob reads.
-
-      Ann, press Enter when Bob has looked away. The audience whispers "black bear", and lays out:
-
-            0 1 2 3
-         0  ○ ○ ○ ○
-
-      Which coin do you turn? {wipe}
-      Bob, press Enter to walk in. Your partner has turned a coin. You walk in and see:
-
-            0 1 2 3
-         0  ○ ○ ● ○
-
-      What is the secret called?{" "}
-      The audience whispered "black bear".
-      Ann turned coin 2 in 0 s, and Bob said "black cat" in 0 s.
-      The secret was lost: Ann slipped, and Bob read the tray right.
-
-      Ann, what number did you make the tray?{" "}
-
-      You passed 0 of 1 secret.
-      Ann: 0 of 1 turned right, 0 of 0 read right.
-      Bob: 0 of 0 turned right, 1 of 1 read right.
-
-      """
+    screen = output_of("rehearse Ann Bob --coins 4 --rounds 3 --seed 9", "\n2\n\nblack cat\n")
+    expect screen.contains("what number did you make the tray? \n\nYou passed 0 of 1 secret.\n")
+    expect screen == transcript("rehearse_stop_in_tracing")
   })
 }
 
@@ -661,138 +246,10 @@ test "slips add up over both roles, and an unfinished round isn't scored" with s
   with_tool(() => {
     replies =
       "\n2\n\nblack ant\n0\n\n3\n\nblack cat\n2\n\n0\n\nblack bear\n1\n\n2\n\nblack bear\n\n2\nq\n"
-    expect output_of("rehearse Ann Bob --coins 4 --seed 1", replies) == """
-      {rehearsal_opening}
-
-      Round 1 of 6: Ann turns, and Bob reads.
-
-      Ann, press Enter when Bob has looked away. The audience whispers "black cat", and lays out:
-
-            0 1 2 3
-         0  ● ○ ● ○
-
-      Which coin do you turn? {wipe}
-      Bob, press Enter to walk in. Your partner has turned a coin. You walk in and see:
-
-            0 1 2 3
-         0  ● ○ ○ ○
-
-      What is the secret called?{" "}
-      The audience whispered "black cat".
-      Ann turned coin 2 in 0 s, and Bob said "black ant" in 0 s.
-      The secret was lost: Ann slipped, and Bob read the tray right.
-
-      Ann, what number did you make the tray? No, 0 goes wrong at mask 2.
-
-            mask 2
-            0 1 2 3
-         0  · · ● ○
-            1 head: odd
-
-      Mask 2 is odd, but you left out its 2.
-      Only mask 2 is odd, so the tray spells 2.
-
-                    2  1
-            tray    1  0  = 2
-            secret  1  0  = 2
-            coin    0  0  = 0
-
-      Put a 1 wherever the tray and the secret differ, and turn coin 0.
-
-      Round 2 of 6: Bob turns, and Ann reads.
-
-      Bob, press Enter when Ann has looked away. The audience whispers "black bear", and lays out:
-
-            0 1 2 3
-         0  ○ ○ ● ○
-
-      Which coin do you turn? {wipe}
-      Ann, press Enter to walk in. Your partner has turned a coin. You walk in and see:
-
-            0 1 2 3
-         0  ○ ○ ● ●
-
-      What is the secret called?{" "}
-      The audience whispered "black bear".
-      Bob turned coin 3 in 0 s, and Ann said "black cat" in 0 s.
-      The secret was lost: Bob turned the right coin, and Ann slipped.
-
-      Ann, what number did you make the tray? No, 2 goes wrong at masks 1 and 2.
-
-            mask 1              mask 2
-            0 1 2 3             0 1 2 3
-         0  · ○ · ●             · · ● ●
-            1 head: odd         2 heads: even
-
-      Mask 1 is odd, but you left out its 1.
-      Mask 2 is even, but you added its 2.
-      Only mask 1 is odd, so the tray spells 1.
-
-      Secret 1 is black bear: black is 0, and bear adds 1.
-
-      Round 3 of 6: Ann turns, and Bob reads.
-
-      Ann, press Enter when Bob has looked away. The audience whispers "black ant", and lays out:
-
-            0 1 2 3
-         0  ● ● ○ ○
-
-      Which coin do you turn? {wipe}
-      Bob, press Enter to walk in. Your partner has turned a coin. You walk in and see:
-
-            0 1 2 3
-         0  ○ ● ○ ○
-
-      What is the secret called?{" "}
-      The audience whispered "black ant".
-      Ann turned coin 0 in 0 s, and Bob said "black bear" in 0 s.
-      The secret was lost: Ann slipped, and Bob read the tray right.
-
-      Ann, what number did you make the tray? Right.
-
-      No, your partner would read black bear, which is secret 1.
-      Your 0 goes wrong in column 1.
-      That's the secret's own number. Combine it with the tray's.
-
-                    2  1
-            tray    0  1  = 1
-            secret  0  0  = 0
-            coin    0  1  = 1
-
-      Put a 1 wherever the tray and the secret differ, and turn coin 1.
-
-      Round 4 of 6: Bob turns, and Ann reads.
-
-      Bob, press Enter when Ann has looked away. The audience whispers "black bear", and lays out:
-
-            0 1 2 3
-         0  ○ ● ● ○
-
-      Which coin do you turn? {wipe}
-      Ann, press Enter to walk in. Your partner has turned a coin. You walk in and see:
-
-            0 1 2 3
-         0  ○ ● ○ ○
-
-      What is the secret called?{" "}
-      The audience whispered "black bear".
-      Bob turned coin 2 in 0 s, and Ann said "black bear" in 0 s.
-      The secret was passed.
-
-      Round 5 of 6: Ann turns, and Bob reads.
-
-      Ann, press Enter when Bob has looked away. The audience whispers "black cat", and lays out:
-
-            0 1 2 3
-         0  ● ○ ○ ○
-
-      Which coin do you turn? {wipe}
-      Bob, press Enter to walk in.{" "}
-      You passed 1 of 4 secrets.
-      Ann: 0 of 2 turned right, 1 of 2 read right. Slips: mask 2 (2), mask 1 (1), coin (1).
-      Bob: 2 of 2 turned right, 2 of 2 read right.
-
-      """
+    screen = output_of("rehearse Ann Bob --coins 4 --seed 1", replies)
+    expect screen.contains("Round 5 of 6") and screen.contains("You passed 1 of 4 secrets.")
+    expect screen.contains("Slips: mask 2 (2), mask 1 (1), coin (1).")
+    expect screen == transcript("rehearse_five_rounds")
   })
 }
 

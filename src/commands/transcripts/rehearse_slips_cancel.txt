@@ -1,0 +1,53 @@
+● is heads and ○ is tails. A coin's number is its row's plus its column's.
+Nothing is marked until you have both answered. Type q to stop.
+
+Round 1 of 1: Ann turns, and Bob reads.
+
+Ann, press Enter when Bob has looked away. The audience whispers "black fox", and lays out:
+
+      0 1 2 3 4 5 6 7
+   0  ● ● ● ○ ● ○ ● ○
+
+Which coin do you turn? <wipe>
+Bob, press Enter to walk in. Your partner has turned a coin. You walk in and see:
+
+      0 1 2 3 4 5 6 7
+   0  ● ● ● ○ ● ● ● ○
+
+What is the secret called? 
+The audience whispered "black fox".
+Ann turned coin 5 in 0 s, and Bob said "black fox" in 0 s.
+Ann and Bob both slipped. The slips cancelled, so it doesn't count as passed.
+
+Ann, what number did you make the tray? 
+Bob, what number did you make the tray? 
+Ann's working:
+Right.
+
+No, your partner would read black eel, which is secret 4.
+Your 5 goes wrong in column 1.
+That's the secret's own number. Combine it with the tray's.
+
+              4  2  1
+      tray    0  0  1  = 1
+      secret  1  0  1  = 5
+      coin    1  0  0  = 4
+
+Put a 1 wherever the tray and the secret differ, and turn coin 4.
+
+Bob's working:
+No, 5 goes wrong at mask 1.
+
+      mask 1
+      0 1 2 3 4 5 6 7
+   0  · ● · ○ · ● · ○
+      2 heads: even
+
+Mask 1 is even, but you added its 1.
+Only mask 4 is odd, so the tray spells 4.
+
+Secret 4 is black eel: black is 0, and eel adds 4.
+
+You passed 0 of 1 secret.
+Ann: 0 of 1 turned right, 0 of 0 read right. Slips: coin (1).
+Bob: 0 of 0 turned right, 0 of 1 read right. Slips: mask 1 (1).
