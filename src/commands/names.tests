@@ -3,6 +3,7 @@ import server/scenarios { run_command }
 import /src/by_hand { letters, name_of }
 import /src/main { expect_refused, output_of, with_tool }
 import /src/pupil
+import ./transcripts { transcript }
 
 const three_letters = "Black and blue need three letters: type bla or blu."
 
@@ -63,118 +64,18 @@ fn unclear_names() -> List<(Text, Bool)> {
 test "practice marks a right short name right" with scenarios {
   with_tool(() => {
     replies = "33\ngb\n25\nye bear\n9\nred b\n24\nY-An\n"
-    expect output_of("practice --role read --rounds 4 --seed 1", replies) == """
-      ● is heads and ○ is tails. A coin's number is its row's plus its column's.
-      Type ? to be shown a step, or q to stop.
-
-      Round 1 of 4
-      Your partner has turned a coin. You walk in and see:
-
-            0 1 2 3 4 5 6 7
-         0  ● ○ ● ○ ○ ○ ● ●
-         8  ○ ○ ○ ○ ● ○ ○ ○
-        16  ● ● ○ ○ ○ ○ ● ●
-        24  ● ● ● ● ○ ○ ○ ○
-        32  ● ○ ● ● ○ ● ● ○
-        40  ● ● ● ● ○ ● ○ ●
-        48  ○ ● ○ ○ ● ● ● ●
-        56  ● ● ○ ○ ● ● ○ ●
-
-      What number does the tray spell? Right.
-
-      What is the secret called? Right.
-
-      Round 2 of 4
-      Your partner has turned a coin. You walk in and see:
-
-            0 1 2 3 4 5 6 7
-         0  ○ ○ ● ○ ● ○ ○ ○
-         8  ● ○ ● ○ ○ ○ ● ○
-        16  ○ ● ○ ● ○ ● ○ ○
-        24  ○ ○ ○ ● ○ ○ ○ ○
-        32  ○ ● ● ○ ● ○ ● ○
-        40  ● ● ● ○ ● ○ ○ ●
-        48  ○ ○ ○ ● ● ● ● ●
-        56  ○ ● ○ ○ ● ○ ○ ○
-
-      What number does the tray spell? Right.
-
-      What is the secret called? Right.
-
-      Round 3 of 4
-      Your partner has turned a coin. You walk in and see:
-
-            0 1 2 3 4 5 6 7
-         0  ● ● ○ ○ ● ● ● ○
-         8  ○ ● ● ○ ● ● ○ ○
-        16  ● ● ○ ○ ○ ● ○ ○
-        24  ○ ● ○ ● ● ○ ○ ●
-        32  ○ ● ○ ○ ○ ● ● ●
-        40  ○ ○ ● ● ○ ○ ● ○
-        48  ○ ● ○ ● ● ● ● ○
-        56  ○ ● ○ ○ ● ● ○ ●
-
-      What number does the tray spell? Right.
-
-      What is the secret called? Right.
-
-      Round 4 of 4
-      Your partner has turned a coin. You walk in and see:
-
-            0 1 2 3 4 5 6 7
-         0  ○ ● ● ○ ○ ● ● ●
-         8  ○ ○ ○ ○ ● ○ ○ ○
-        16  ● ○ ● ○ ● ● ● ●
-        24  ● ○ ● ● ○ ● ○ ●
-        32  ● ● ● ● ○ ● ● ●
-        40  ○ ○ ● ○ ○ ○ ○ ○
-        48  ○ ○ ○ ○ ● ● ○ ○
-        56  ○ ● ○ ○ ● ○ ○ ○
-
-      What number does the tray spell? Right.
-
-      What is the secret called? Right.
-
-      You got 4 of 4 rounds right.
-
-      """
+    screen = output_of("practice --role read --rounds 4 --seed 1", replies)
+    expect screen.ends_with("You got 4 of 4 rounds right.\n")
+    expect screen == transcript("practice_short_names")
   })
 }
 
 test "a short name for the wrong secret is corrected" with scenarios {
   with_tool(() => {
     replies = "7\n6\n7\n7\n6\n13\npg\n"
-    expect output_of("practice --role read --coins 32 --rounds 1 --seed 10 --guided", replies)
-      == """
-        ● is heads and ○ is tails. A coin's number is its row's plus its column's.
-        Type ? to be shown a step, or q to stop.
-
-        Round 1 of 1
-        Your partner has turned a coin. You walk in and see:
-
-              0 1 2 3 4 5 6 7
-           0  ● ○ ● ● ● ● ● ○
-           8  ● ○ ○ ● ○ ● ○ ○
-          16  ● ○ ○ ○ ○ ● ○ ○
-          24  ● ○ ○ ● ○ ● ● ○
-
-        How many heads are under mask 1? Right.
-
-        How many heads are under mask 2? Right.
-
-        How many heads are under mask 4? Right.
-
-        How many heads are under mask 8? Right.
-
-        How many heads are under mask 16? Right.
-
-        What number does the tray spell? Right.
-
-        What is the secret called? No, that is secret 54. Secret 13 is red fox: red is 8, and fox adds 5.
-
-        You got 0 of 1 round right.
-
-        """
+    screen = output_of("practice --role read --coins 32 --rounds 1 --seed 10 --guided", replies)
+    expect screen.contains("No, that is secret 54. Secret 13 is red fox")
+    expect screen == transcript("practice_wrong_short_name")
   })
 }
 
@@ -211,70 +112,19 @@ test "a rehearsal or turn prints the same for a short name as for the full one" 
 test "what isn't a short name is asked for again, and costs nothing" with scenarios {
   with_tool(() => {
     replies = "34\ng\ngreen\ngcat\ngreencat\ncg\ngrn cat\ngreen cats\ng c\n"
-    expect output_of("practice --role read --rounds 1 --seed 28", replies) == """
-      ● is heads and ○ is tails. A coin's number is its row's plus its column's.
-      Type ? to be shown a step, or q to stop.
-
-      Round 1 of 1
-      Your partner has turned a coin. You walk in and see:
-
-            0 1 2 3 4 5 6 7
-         0  ● ○ ● ● ○ ● ● ○
-         8  ● ○ ○ ○ ○ ○ ○ ●
-        16  ● ○ ● ○ ○ ● ○ ●
-        24  ● ● ○ ○ ○ ● ○ ○
-        32  ○ ● ○ ○ ○ ● ○ ●
-        40  ● ● ● ○ ○ ○ ○ ○
-        48  ● ○ ○ ○ ○ ○ ○ ○
-        56  ● ○ ● ○ ● ● ○ ○
-
-      What number does the tray spell? Right.
-
-      What is the secret called? Type a color and an animal, ? to be shown, or q to stop.
-
-      What is the secret called? Type a color and an animal, ? to be shown, or q to stop.
-
-      What is the secret called? Type a color and an animal, ? to be shown, or q to stop.
-
-      What is the secret called? Type a color and an animal, ? to be shown, or q to stop.
-
-      What is the secret called? Type a color and an animal, ? to be shown, or q to stop.
-
-      What is the secret called? Type a color and an animal, ? to be shown, or q to stop.
-
-      What is the secret called? Type a color and an animal, ? to be shown, or q to stop.
-
-      What is the secret called? Right.
-
-      You got 1 of 1 round right.
-
-      """
+    screen = output_of("practice --role read --rounds 1 --seed 28", replies)
+    expect screen.count("Type a color and an animal, ? to be shown, or q to stop.") == 7
+    expect screen.ends_with("You got 1 of 1 round right.\n")
+    expect screen == transcript("practice_unclear_names")
   })
 }
 
 test "a name that could be black or blue is told that it needs three letters" with scenarios {
   with_tool(() => {
     replies = "4\nbe\nb eel\nBL-E\nb\nbl\nbx\nbla e\n"
-    expect output_of("practice --role read --coins 8 --rounds 1 --seed 1", replies).ends_with("""
-      What number does the tray spell? Right.
-
-      What is the secret called? {three_letters}
-
-      What is the secret called? {three_letters}
-
-      What is the secret called? {three_letters}
-
-      What is the secret called? Type a color and an animal, ? to be shown, or q to stop.
-
-      What is the secret called? Type a color and an animal, ? to be shown, or q to stop.
-
-      What is the secret called? Type a color and an animal, ? to be shown, or q to stop.
-
-      What is the secret called? Right.
-
-      You got 1 of 1 round right.
-
-      """)
+    screen = output_of("practice --role read --coins 8 --rounds 1 --seed 1", replies)
+    expect screen.count(three_letters) == 3
+    expect screen == transcript("practice_black_or_blue")
   })
 }
 

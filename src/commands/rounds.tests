@@ -3,6 +3,7 @@ import server/scenarios
 import /src/by_hand { other_than, weights_in }
 import /src/main { output_of, with_tool }
 import /src/pupil
+import ./transcripts { transcript }
 
 type Counting = right | miscounted | shown
 
@@ -129,90 +130,23 @@ test "turning no coin is a mistake" with scenarios {
 test "after a miscount, the tray is drawn again, and the counts are listed at the end"
     with scenarios {
   with_tool(() => {
-    arguments = "practice --guided --role read --rounds 1 --seed 1"
-    expect output_of(arguments, "17\n0\n16\n16\n18\n21\n33\ngb\n").ends_with("""
-      How many heads are under mask 1? Right.
-
-      How many heads are under mask 2? No, it's 16 and not 0. Both are even, but only by luck.
-
-            mask 2
-            0 1 2 3 4 5 6 7
-         0  · · ● ○ · · ● ●
-         8  · · ○ ○ · · ○ ○
-        16  · · ○ ○ · · ● ●
-        24  · · ● ● · · ○ ○
-        32  · · ● ● · · ● ○
-        40  · · ● ● · · ○ ●
-        48  · · ○ ○ · · ● ●
-        56  · · ○ ○ · · ○ ●
-            16 heads: even
-
-            0 1 2 3 4 5 6 7
-         0  ● ○ ● ○ ○ ○ ● ●
-         8  ○ ○ ○ ○ ● ○ ○ ○
-        16  ● ● ○ ○ ○ ○ ● ●
-        24  ● ● ● ● ○ ○ ○ ○
-        32  ● ○ ● ● ○ ● ● ○
-        40  ● ● ● ● ○ ● ○ ●
-        48  ○ ● ○ ○ ● ● ● ●
-        56  ● ● ○ ○ ● ● ○ ●
-
-      How many heads are under mask 4? Right.
-
-      How many heads are under mask 8? Right.
-
-      How many heads are under mask 16? Right.
-
-      How many heads are under mask 32? Right.
-
-      Mask 1: 17, mask 2: 16, mask 4: 16, mask 8: 16, mask 16: 18, mask 32: 21.
-
-      What number does the tray spell? Right.
-
-      What is the secret called? Right.
-
-      You got 0 of 1 round right.
-
-      """)
+    replies = "17\n0\n16\n16\n18\n21\n33\ngb\n"
+    screen = output_of("practice --guided --role read --rounds 1 --seed 1", replies)
+    expect screen.count("\n   0  ● ○ ● ○ ○ ○ ● ●\n") == 2
+    expect screen.contains(
+      "\nMask 1: 17, mask 2: 16, mask 4: 16, mask 8: 16, mask 16: 18, mask 32: 21.\n"
+    )
+    expect screen == transcript("practice_miscount")
   })
 }
 
 test "the tray is drawn again after a count that's shown, but not after the last" with scenarios {
   with_tool(() => {
-    arguments = "practice --guided --role turn --coins 16 --rounds 1 --seed 19"
-    expect output_of(arguments, "?\n4\n4\n6\n8\n15\n").ends_with("""
-      How many heads are under mask 1?{" "}
-            mask 1
-            0 1 2 3 4 5 6 7
-         0  · ● · ● · ○ · ●
-         8  · ● · ● · ○ · ●
-            6 heads: even
-
-            0 1 2 3 4 5 6 7
-         0  ○ ● ○ ● ● ○ ○ ●
-         8  ● ● ○ ● ● ○ ○ ●
-
-      How many heads are under mask 2? Right.
-
-      How many heads are under mask 4? Right.
-
-      How many heads are under mask 8? No, it's 5 and not 6. That would put the tray's number out by 8.
-
-            mask 8
-            0 1 2 3 4 5 6 7
-         0  · · · · · · · ·
-         8  ● ● ○ ● ● ○ ○ ●
-            5 heads: odd
-
-      Mask 1: 6, mask 2: 4, mask 4: 4, mask 8: 5.
-
-      What number does the tray spell? Right.
-
-      Which coin do you turn? Right.
-
-      You got 0 of 1 round right.
-
-      """)
+    replies = "?\n4\n4\n6\n8\n15\n"
+    screen = output_of("practice --guided --role turn --coins 16 --rounds 1 --seed 19", replies)
+    expect screen.contains("6 heads: even\n\n      0 1 2 3 4 5 6 7\n")
+    expect screen.contains("5 heads: odd\n\nMask 1: 6, mask 2: 4, mask 4: 4, mask 8: 5.\n")
+    expect screen == transcript("practice_count_shown")
   })
 }
 
@@ -280,25 +214,13 @@ test "a guided round blames the sum, and not the masks that were counted right" 
 
 test "a guided round doesn't blame a count again once it has been put right" with scenarios {
   with_tool(() => {
-    arguments = "practice --role turn --coins 8 --rounds 1 --seed 21 --guided"
-    expect output_of(arguments, "0\n1\n1\n6\n2\n").ends_with("""
-      How many heads are under mask 2? No, it's 0 and not 1. That would put the tray's number out by 2.
-
-            mask 2
-            0 1 2 3 4 5 6 7
-         0  · · ○ ○ · · ○ ○
-            0 heads: even
-
-      How many heads are under mask 4? Right.
-
-      What number does the tray spell? No, the counting is done, so the slip is in the sum.
+    replies = "0\n1\n1\n6\n2\n"
+    screen = output_of("practice --role turn --coins 8 --rounds 1 --seed 21 --guided", replies)
+    expect number_correction(screen) == """
+      No, the counting is done, so the slip is in the sum.
       Only mask 4 is odd, so the tray spells 4.
-
-      Which coin do you turn? Right.
-
-      You got 0 of 1 round right.
-
-      """)
+      """
+    expect screen == transcript("practice_miscount_then_wrong_sum")
   })
 }
 

@@ -2,6 +2,7 @@
 import server/scenarios
 import /src/by_hand { heads_in, letters, spelled_by }
 import /src/main { expect_refused, output_of, with_tool }
+import ./transcripts { transcript }
 
 test "turn takes a secret by name or by number" with scenarios {
   with_tool(() => {
@@ -27,36 +28,9 @@ test "turn names the one coin that it turns, and read then gets the secret" (
 
 test "turn takes a short name, and prints it in full" with scenarios {
   with_tool(() => {
-    expect output_of("turn TTHHTHTT/HTTTTTHT rd") == """
-            0 1 2 3 4 5 6 7
-         0  ○ ○ ● ● ○ ● ○ ○
-         8  ● ○ ○ ○ ○ ○ ● ○
-
-            mask 1              mask 2              mask 4
-            0 1 2 3 4 5 6 7     0 1 2 3 4 5 6 7     0 1 2 3 4 5 6 7
-         0  · ○ · ● · ● · ○     · · ● ● · · ○ ○     · · · · ○ ● ○ ○
-         8  · ○ · ○ · ○ · ○     · · ○ ○ · · ● ○     · · · · ○ ○ ● ○
-            2 heads: even       3 heads: odd        2 heads: even
-
-            mask 8
-            0 1 2 3 4 5 6 7
-         0  · · · · · · · ·
-         8  ● ○ ○ ○ ○ ○ ● ○
-            2 heads: even
-
-      Only mask 2 is odd, so the tray spells 2.
-
-      To pass red dog, which is secret 11, put a 1 wherever the two differ:
-
-                    8  4  2  1
-            tray    0  0  1  0  = 2
-            secret  1  0  1  1  = 11
-            coin    1  0  0  1  = 9
-
-      Turn coin 9, which leaves:
-      TTHHTHTT/HHTTTTHT
-
-      """
+    screen = output_of("turn TTHHTHTT/HTTTTTHT rd")
+    expect screen.contains("\nTo pass red dog, which is secret 11,")
+    expect screen == transcript("turn_short_name")
   })
 }
 
