@@ -2,6 +2,7 @@
 import server/scenarios
 import /src/main { expect_refused, output_of, with_tool }
 import /src/pupil { rounds_played }
+import ./transcripts { transcript }
 
 test "a pupil who makes no mistake passes all six lessons" with scenarios {
   with_tool(() => {
@@ -9,6 +10,16 @@ test "a pupil who makes no mistake passes all six lessons" with scenarios {
     expect screen.count("You've passed lesson") == 6 and screen.count("\nDrill ") == 24
     expect screen.contains("ready for an audience")
     expect screen.lines().all(line => line.char_count() <= 80)
+  })
+}
+
+test "a lesson explains, works an example, drills, and leads on to the next" with scenarios {
+  with_tool(() => {
+    guided = "0\n1\n2\nblack cat\n0\n1\n2\n0\n"
+    unguided = "2\nblack ant\n0\nblack ant\n2\n0\n"
+    screen = output_of("learn --lesson 2 --seed 2", "\n\n{guided}{unguided}q\n")
+    expect screen.contains("\nYou've passed lesson 2.\n\n== Lesson 3 of 6: 8 coins ==\n")
+    expect screen == transcript("learn_lesson_2")
   })
 }
 

@@ -2,6 +2,7 @@
 import server/scenarios { run_command }
 import /src/main { expect_refused, output_of, with_tool }
 import /src/pupil { rounds_played }
+import ./transcripts { transcript }
 
 test "practice refuses a tray that the trick can't use" with scenarios {
   with_tool(() => {
@@ -51,6 +52,14 @@ test "one wrong or shown step costs its round, and no other" with scenarios {
     screen =
       pupil.sit_through("practice", (index, answer) => if index == 2 { slip } else { answer })
     expect screen.count("Right.") == 11 and screen.ends_with("You got 5 of 6 rounds right.\n")
+  })
+}
+
+test "being shown or turning no coin misses a round, and QUIT stops" with scenarios {
+  with_tool(() => {
+    screen = output_of("practice --coins 8 --seed 4", "?\n?\n7\nnone\n4\nQUIT\n")
+    expect screen.ends_with("What is the secret called? \nYou got 0 of 2 rounds right.\n")
+    expect screen == transcript("practice_shown_and_no_coin")
   })
 }
 

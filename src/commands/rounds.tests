@@ -127,6 +127,18 @@ test "turning no coin is a mistake" with scenarios {
   })
 }
 
+test "a wrong coin is told which of the usual slips would give it" with scenarios {
+  with_tool(() => {
+    replies = "15\n23\n10\n14\n4\n4\n11\n5\n"
+    screen = output_of("practice --role turn --coins 16 --rounds 4 --seed 1", replies)
+    for slip in ["Did you add?", "Did you keep", "the tray's own number", "Did you subtract?"] {
+      expect screen.count(slip) == 1
+    }
+
+    expect screen == transcript("practice_usual_slips")
+  })
+}
+
 test "after a miscount, the tray is drawn again, and the counts are listed at the end"
     with scenarios {
   with_tool(() => {

@@ -26,6 +26,14 @@ test "turn names the one coin that it turns, and read then gets the secret" (
   })
 }
 
+test "a full tray that already spells the secret has coin 0 turned" with scenarios {
+  with_tool(() => {
+    screen = output_of("turn 0x9e3779b97f4a7c15 3")
+    expect screen.contains("\nTurn coin 0, which leaves:\n")
+    expect screen == transcript("turn_coin_0")
+  })
+}
+
 test "turn takes a short name, and prints it in full" with scenarios {
   with_tool(() => {
     screen = output_of("turn TTHHTHTT/HTTTTTHT rd")
@@ -36,7 +44,7 @@ test "turn takes a short name, and prints it in full" with scenarios {
 
 test "turn refuses what isn't a secret, and one that's too large for the tray" with scenarios {
   with_tool(() => {
-    expect_refused("turn HT pink-cat", "SECRET has to be a name")
+    expect_refused("turn {each("HT", "TTHHTHTT")} pink-cat", "SECRET has to be a name")
     expect_refused("turn HTHT 4", "4 coins can only pass secrets 0 to 3")
   })
 }
