@@ -1,7 +1,9 @@
 // The course. Each lesson doubles the tray, and so adds one mask.
+import random
+import ./coach
+import ./conversation { Conversation }
 import ./quiz { Role }
 import ./secrets
-import ./session { Session }
 import ./tray { CoinCount, Tray }
 import ./trick { Number }
 import ./working
@@ -89,12 +91,13 @@ const drills: [Drill; 4] = [
   Drill { role: :turn, is_guided: false },
 ]
 
-pub fn run(edit learner: Session, first: Lesson) {
-  Console.print(session.instructions)
+pub fn run(first: Lesson, seed: u64) {
+  var conversation = Conversation(), rng = random.new(seed)
+  Console.print(coach.instructions)
   for lesson in first..=pages.size {
     page = pages[lesson - 1]
     Console.print("\n== Lesson {lesson} of {pages.size}: {page.coins} coins ==\n")
-    if not (teach(edit learner, page) and drill(edit learner, page.coins)) {
+    if not (teach(edit conversation, page) and drill(edit conversation, edit rng, page.coins)) {
       Console.print("\nTo carry on from here, run: onecoin learn --lesson {lesson}")
       return
     }
@@ -106,32 +109,32 @@ pub fn run(edit learner: Session, first: Lesson) {
 }
 
 // Returns false if the learner stopped.
-fn teach(edit learner: Session, page: Page) -> Bool {
+fn teach(edit conversation: Conversation, page: Page) -> Bool {
   Console.print("{page.text}\n\nThe secrets are:\n\n{secrets.chart(page.coins)}")
-  if not learner.carries_on("Press Enter for an example.") { return false }
+  if not conversation.carries_on("Press Enter for an example.") { return false }
 
   Console.print("\n{working.of_turning(Tray(page.coins, page.heads), page.secret)}")
-  learner.carries_on("Press Enter to try it yourself.")
+  conversation.carries_on("Press Enter to try it yourself.")
 }
 
 // Returns false if the learner stopped.
-fn drill(edit learner: Session, coins: CoinCount) -> Bool {
+fn drill(edit conversation: Conversation, edit rng: random.Rng, coins: CoinCount) -> Bool {
   // A learner who has just been shown a tray's answers can't pass by copying them.
-  claim before Session.play(_, round, _) {
-    if last Session.play(_, missed, _) returned :missed { round.tray != missed.tray }
+  claim before coach.play(_, round, _) {
+    if last coach.play(_, missed, _) returned :missed { round.tray != missed.tray }
   }
 
   for index, next in drills {
-    var round = learner.deal(next.role, coins)
+    var round = quiz.deal(edit rng, next.role, coins)
     loop {
       Console.print("\nDrill {index + 1} of {drills.size}")
-      match learner.play(round, next.is_guided) {
+      match coach.play(edit conversation, round, next.is_guided) {
         :right => break
         :missed => Console.print("\nTry that again on a new tray.")
         :stopped => return false
       }
 
-      round = learner.deal_again(round)
+      round = quiz.deal_again(edit rng, round)
     }
   }
 

@@ -7,7 +7,6 @@ import ./practice
 import ./rehearsal
 import ./secrets
 import ./self_check
-import ./session { Session }
 import ./tray { Tray }
 import ./working
 
@@ -108,18 +107,10 @@ fn conclude(report: self_check.Report) -> u8 {
 // Returns the exit code.
 fn run(command: Command) -> u8 {
   match command {
-    :learn(options) => {
-      var learner = Session(seed_or_random(options.seed))
-      lessons.run(edit learner, options.lesson)
-    }
-    :practice(options) => {
-      var learner = Session(seed_or_random(options.seed))
-      practice.run(edit learner, options)
-    }
-    :rehearse(first, second, options) => {
-      var terminal = Session(seed_or_random(options.seed))
-      rehearsal.run(edit terminal, parse_names(first, second), options)
-    }
+    :learn(options) => lessons.run(options.lesson, seed_or_random(options.seed))
+    :practice(options) => practice.run(options, seed_or_random(options.seed))
+    :rehearse(first, second, options) =>
+      rehearsal.run(parse_names(first, second), options, seed_or_random(options.seed))
     :read(typed) => Console.print(working.of_reading(parse_tray(typed)))
     :turn(typed, whispered) => show_turning(parse_tray(typed), whispered)
     :secrets => Console.print(secrets.chart(64))

@@ -1,7 +1,9 @@
 // A run of practice rounds, with a score at the end.
 import cli
+import random
+import ./coach
+import ./conversation { Conversation }
 import ./quiz { Role }
-import ./session { Session }
 import ./tray { CoinCount }
 
 pub type RoundCount = Int where it >= 1
@@ -16,13 +18,14 @@ pub data Options {
 
 pub Options is cli.Cli { role as "--role" }
 
-pub fn run(edit learner: Session, options: Options) {
-  Console.print(session.instructions)
+pub fn run(options: Options, seed: u64) {
+  var conversation = Conversation(), rng = random.new(seed)
+  Console.print(coach.instructions)
   var finished = 0, right = 0
   while finished < options.rounds {
     role: Role = options.role else (if finished % 2 == 0 { :read } else { :turn })
     Console.print("\nRound {finished + 1} of {options.rounds}")
-    match learner.play(learner.deal(role, options.coins), options.guided) {
+    match coach.play(edit conversation, quiz.deal(edit rng, role, options.coins), options.guided) {
       :right => right += 1
       :missed => {}
       :stopped => break

@@ -1,4 +1,4 @@
-// Deals a round, asks for its working one step at a time, and marks each answer.
+// Deals a round, lists its steps, and says which answers are right. coach.stet does the asking.
 import random
 import ./secrets
 import ./tray { CoinCount, Tray }

@@ -1,13 +1,15 @@
 // Two conjurors run the act at one terminal, as on stage.
 import cli
+import random
 import ./act { Conjuror, Names, Part, Performance }
+import ./coach { Marking }
+import ./conversation { Conversation }
 import ./drawing
 import ./feedback
 import ./practice { RoundCount }
 import ./quiz { Reply, Round }
 import ./score { Score }
 import ./secrets
-import ./session { Marking, Session }
 import ./tray { CoinCount, Tray }
 import ./trick { Number }
 
@@ -22,23 +24,29 @@ pub Options is cli.Cli
 // Moves the cursor to the top, clears the screen, and clears the scrollback.
 const wipe = "\u{1b}[H\u{1b}[2J\u{1b}[3J"
 
-pub fn run(edit terminal: Session, names: Names, options: Options) {
-  Console.print("{session.legend}\nNothing is marked until you have both answered. Type q to stop.")
+pub fn run(names: Names, options: Options, seed: u64) {
+  var conversation = Conversation(), rng = random.new(seed)
+  Console.print("{coach.legend}\nNothing is marked until you have both answered. Type q to stop.")
   var score = Score()
   for index in 0..options.rounds {
     turner = index % 2
     roles = "{names[turner]} turns, and {names[1 - turner]} reads"
     Console.print("\nRound {index + 1} of {options.rounds}: {roles}.")
-    dealt = terminal.deal(:turn, options.coins)
-    performance = perform(edit terminal, names, turner, dealt) else break
-    if not review(edit terminal, edit score, names, performance) { break }
+    dealt = quiz.deal(edit rng, :turn, options.coins)
+    performance = perform(edit conversation, names, turner, dealt) else break
+    if not review(edit conversation, edit score, names, performance) { break }
   }
 
   Console.print("\n{score.report(names)}")
 }
 
 // Runs the act up to the reader's answer. Returns none if either conjuror stopped.
-fn perform(edit terminal: Session, names: Names, turner: Conjuror, dealt: Round) -> Performance? {
+fn perform(
+  edit conversation: Conversation,
+  names: Names,
+  turner: Conjuror,
+  dealt: Round,
+) -> Performance? {
   proved require dealt.role == :turn
 
   // The performance has what each conjuror was shown, and what they answered.
@@ -72,16 +80,18 @@ fn perform(edit terminal: Session, names: Names, turner: Conjuror, dealt: Round)
   claim never uses Stdout except [Stdout.write, Console.print]
 
   reader = 1 - turner
-  if not terminal.carries_on("{names[turner]}, press Enter when {names[reader]} has looked away.") {
+  if not conversation.carries_on(
+    "{names[turner]}, press Enter when {names[reader]} has looked away."
+  ) {
     return none
   }
 
-  turn = try take_part(edit terminal, turner, dealt)
+  turn = try take_part(edit conversation, turner, dealt)
   Stdout.write(wipe)
-  if not terminal.carries_on("{names[reader]}, press Enter to walk in.") { return none }
+  if not conversation.carries_on("{names[reader]}, press Enter to walk in.") { return none }
 
   left = dealt.tray.turned(turn.answer)
-  reading = try take_part(edit terminal, reader, quiz.reading_of(left))
+  reading = try take_part(edit conversation, reader, quiz.reading_of(left))
   Performance(turn, reading)
 }
 
@@ -94,7 +104,7 @@ spec fn is_for_reader(line: Str, left: Tray) -> Bool {
 
 // Shows a conjuror their tray, and takes their answer with no comment. Returns none if they
 // stopped.
-fn take_part(edit terminal: Session, conjuror: Conjuror, round: Round) -> Part? {
+fn take_part(edit conversation: Conversation, conjuror: Conjuror, round: Round) -> Part? {
   claim if succeeds and result is some(part) {
     part.conjuror == conjuror
       and part.round == round
@@ -108,7 +118,7 @@ fn take_part(edit terminal: Session, conjuror: Conjuror, round: Round) -> Part? 
   Console.print("{scene(round)}\n\n{drawing.whole(round.tray)}")
   shown = Clock.monotonic()
   loop {
-    line = try terminal.prompt(round.last_step().prompt())
+    line = try conversation.prompt(round.last_step().prompt())
     if parse_answer(round, line) is some(answer) {
       return Part { conjuror, round, answer, took: Clock.monotonic() - shown }
     }
@@ -125,7 +135,7 @@ fn take_part(edit terminal: Session, conjuror: Conjuror, round: Round) -> Part? 
 fn scene(round: Round) -> Text {
   match round.role {
     :turn => "The audience whispers \"{secrets.name(round.secret)}\", and lays out:"
-    :read => session.reader_scene
+    :read => coach.reader_scene
   }
 }
 
@@ -144,7 +154,7 @@ fn wanted(round: Round) -> Text {
 
 // Scores a performance, gives the verdict, and traces each slip. Returns false if they stopped.
 fn review(
-  edit terminal: Session,
+  edit conversation: Conversation,
   edit score: Score,
   names: Names,
   performance: Performance,
@@ -199,7 +209,7 @@ fn review(
   slipped = [performance.turn, performance.reading].filter(part => not part.is_right())
   var replies = List<Reply>()
   for part in slipped {
-    replies.push(ask_number(edit terminal, names, part) else break)
+    replies.push(ask_number(edit conversation, names, part) else break)
   }
 
   for at, reply in replies {
@@ -213,26 +223,26 @@ fn review(
 
 // Someone who slipped has yet to answer for their number, and nobody has stopped.
 spec fn is_number_owed(names: Names, performance: Performance) -> Bool {
-  not Session.prompt(_, _) returned none
+  not Conversation.prompt(_, _) returned none
     and not ((performance.was_turned_right() or has_given_number(names[performance.turn.conjuror]))
       and (performance.was_read_right() or has_given_number(names[performance.reading.conjuror])))
 }
 
 spec fn has_given_number(name: Str) -> Bool {
-  Session.take_reply(_, :number, "{name}, what number did you make the tray?") returned some(_)
+  Conversation.take_reply(_, :number, "{name}, what number did you make the tray?") returned some(_)
 }
 
 // A coin or a name alone can't show which step failed, so this asks for the number before it.
 // Returns none if they stopped.
-fn ask_number(edit terminal: Session, names: Names, part: Part) -> Reply? {
+fn ask_number(edit conversation: Conversation, names: Names, part: Part) -> Reply? {
   // The reply is the one that was given under this conjuror's name.
   claim if succeeds {
-    last Session.take_reply(_, :number, wording) returned reply
+    last Conversation.take_reply(_, :number, wording) returned reply
       and wording.starts_with(names[part.conjuror])
       and reply == result
   }
 
-  terminal.take_reply(:number, "{names[part.conjuror]}, what number did you make the tray?")
+  conversation.take_reply(:number, "{names[part.conjuror]}, what number did you make the tray?")
 }
 
 // Shows the working for a reply to `ask_number`, and returns how it was marked.
@@ -240,19 +250,19 @@ fn trace_slip(part: Part, reply: Reply) -> Marking {
   proved require not part.is_right()
 
   // The reply is marked as in an unguided round, on the tray that this conjuror saw.
-  claim before session.mark(marked, question, given, is_guided) {
+  claim before coach.mark(marked, question, given, is_guided) {
     marked == part.round and question == :number and given == reply and not is_guided
   }
 
-  claim last session.mark(_, _, _, _) returned marking and marking == result
+  claim last coach.mark(_, _, _, _) returned marking and marking == result
 
   // The coin or the name is only blamed after a right number.
   claim before feedback.correction(_, question, _, _) {
-    question == :number or last session.mark(_, _, _, _) returned :right
+    question == :number or last coach.mark(_, _, _, _) returned :right
   }
 
   round = part.round
-  number = session.mark(round, :number, reply, is_guided: false)
+  number = coach.mark(round, :number, reply, is_guided: false)
   working = if number == :right {
     feedback.correction(round, round.last_step(), part.answer, is_guided: false)
   } else {

@@ -1,7 +1,7 @@
 // The score of a rehearsal.
 import ./act { Conjuror, Names, Part, Performance }
+import ./coach { Marking }
 import ./feedback
-import ./session { Marking }
 import ./tray { Tray }
 import ./trick { Mask }
 

@@ -1,20 +1,14 @@
-// The conversation with a learner, a line at a time.
-import io
-import random
+// Takes a learner through a round. Each step is asked, marked and put right before the next.
+import ./conversation { Conversation }
 import ./drawing
 import ./feedback
-import ./quiz { Question, Reply, Role, Round }
+import ./quiz { Question, Reply, Round }
 import ./secrets
-import ./tray { CoinCount }
 import ./working
 
 pub const legend = "{drawing.head} is heads and {drawing.tail} is tails. A coin's number is its row's plus its column's."
 pub const instructions = "{legend}\nType ? to be shown a step, or q to stop."
 pub const reader_scene = "Your partner has turned a coin. You walk in and see:"
-
-pub type Session { input: io.Reader, rng: random.Rng }
-
-pub fn Session.new(seed: u64) -> Session { Session { input: io.stdin(), rng: random.new(seed) } }
 
 // How a round ended. It's right only if all of its steps were.
 pub type Outcome = right | missed | stopped
@@ -22,27 +16,19 @@ pub type Outcome = right | missed | stopped
 // How one step ended. A miss has the wrong answer, if one was given.
 pub type Marking = right | missed(answer: Int?) | stopped
 
-pub fn Session.deal(edit self, role: Role, coins: CoinCount) -> Round {
-  quiz.deal(edit @rng, role, coins)
-}
-
-pub fn Session.deal_again(edit self, missed: Round) -> Round { quiz.deal_again(edit @rng, missed) }
-
-pub fn Session.play(edit self, round: Round, is_guided: Bool) -> Outcome {
+pub fn play(edit conversation: Conversation, round: Round, is_guided: Bool) -> Outcome {
   // A round is right just if each of its questions was asked once, and answered right.
-  claim before Session.ask(_, played, question, guided) {
+  claim before ask(_, played, question, guided) {
     played == round
       and guided == is_guided
-      and round.questions(is_guided).get(Session.ask.calls.size) == question
+      and round.questions(is_guided).get(ask.calls.size) == question
   }
 
   claim if succeeds {
-    (result == :right) == every Session.ask(_, _, _, _) returned marking { marking == :right }
+    (result == :right) == every ask(_, _, _, _) returned marking { marking == :right }
   }
 
-  claim if succeeds and result == :right {
-    Session.ask.calls.size == round.questions(is_guided).size
-  }
+  claim if succeeds and result == :right { ask.calls.size == round.questions(is_guided).size }
 
   // A guided round has seen each count, so it only draws a mask that has just been miscounted,
   // unless the learner asks to be shown.
@@ -68,7 +54,7 @@ pub fn Session.play(edit self, round: Round, is_guided: Bool) -> Outcome {
       }
     }
 
-    previous = @ask(round, question, is_guided)
+    previous = ask(edit conversation, round, question, is_guided)
     match previous {
       :right => {}
       :missed(_) => outcome = :missed
@@ -87,17 +73,25 @@ fn scene(round: Round) -> Text {
   }
 }
 
-fn Session.ask(edit self, round: Round, question: Question, is_guided: Bool) -> Marking {
+fn ask(
+  edit conversation: Conversation,
+  round: Round,
+  question: Question,
+  is_guided: Bool,
+) -> Marking {
   // The learner's reply to this question is marked, unless they stop.
   claim before mark(marked, step, reply, guided) {
     marked == round
       and step == question
       and guided == is_guided
-      and last Session.take_reply(_, question, _) returned some(given)
+      and last Conversation.take_reply(_, question, _) returned some(given)
       and given == reply
   }
 
-  claim if succeeds { (result == :stopped) == (Session.prompt(_, _) returned none) }
+  claim if succeeds {
+    (result == :stopped) == (Conversation.prompt(_, _) returned none)
+  }
+
   claim if succeeds and result != :stopped {
     last mark(_, _, _, _) returned marking and marking == result
   }
@@ -105,7 +99,7 @@ fn Session.ask(edit self, round: Round, question: Question, is_guided: Bool) -> 
   // Nothing else on the screen says "Right."
   claim before Console.print(line) { (line == "Right.") == was_answered_right(round, question) }
 
-  reply = @take_reply(question, question.prompt()) else return :stopped
+  reply = conversation.take_reply(question, question.prompt()) else return :stopped
   mark(round, question, reply, is_guided)
 }
 
@@ -113,33 +107,6 @@ fn Session.ask(edit self, round: Round, question: Question, is_guided: Bool) -> 
 spec fn was_answered_right(round: Round, question: Question) -> Bool {
   last Question.parse_reply(_, _) returned some(:answer(answer))
     and round.is_right(question, answer)
-}
-
-// Asks until a reply is understood, and makes no comment on it. Returns none if the learner
-// stopped.
-pub fn Session.take_reply(edit self, question: Question, wording: Str) -> Reply? {
-  // Only a reply that's understood, or the learner stopping, ends a step.
-  claim if succeeds { (result is none) == (Session.prompt(_, _) returned none) }
-  claim if succeeds and result is not none {
-    last Question.parse_reply(_, _) returned reply and reply == result
-  }
-
-  // The reply is what was typed.
-  claim before Question.parse_reply(asked, line) {
-    asked == question and last Session.prompt(_, _) returned some(typed) and typed == line
-  }
-
-  loop {
-    line = try @prompt(wording)
-    if question.parse_reply(line) is some(reply) { return reply }
-
-    if question is :name and secrets.needs_three_letters(line) {
-      Console.print(secrets.three_letters_hint)
-    } else {
-      wanted = if question is :name { "a color and an animal" } else { "a number" }
-      Console.print("Type {wanted}, ? to be shown, or q to stop.")
-    }
-  }
 }
 
 // Tells the learner that a reply is right, or else shows them the working.
@@ -170,21 +137,6 @@ pub fn mark(round: Round, question: Question, reply: Reply, is_guided: Bool) -> 
     :no_coin => miss(feedback.no_coin_turned(round))
     :show_me => miss("\n{feedback.solution(round, question)}")
   }
-}
-
-// Waits for any line, and returns false if the learner stopped.
-pub fn Session.carries_on(edit self, invitation: Str) -> Bool { @prompt(invitation) is not none }
-
-// Returns none if the learner typed q, or the input has ended.
-pub fn Session.prompt(edit self, text: Str) -> Text? {
-  Stdout.write("\n{text} ")
-  bytes = @input.read_line() else {
-    Console.print("")
-    return none
-  }
-
-  line = bytes.utf8_lossy()
-  if quiz.is_quit(line) { none } else { line }
 }
 
 fn miss(explanation: Str, answer: Int? = none) -> Marking {
