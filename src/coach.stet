@@ -1,5 +1,5 @@
 // Takes a learner through a round. Each step is asked, marked and put right before the next.
-import ./conversation { Conversation }
+import ./conversation { Conversation, Stopped }
 import ./drawing
 import ./feedback
 import ./quiz { Question, Reply, Round }
@@ -11,10 +11,10 @@ pub const instructions = "{legend}\nType ? to be shown a step, or q to stop."
 pub const reader_scene = "Your partner has turned a coin. You walk in and see:"
 
 // How a round ended. It's right only if all of its steps were.
-pub type Outcome = right | missed | stopped
+pub type Outcome = right | missed
 
 // How one step ended. A miss has the wrong answer, if one was given.
-pub type Marking = right | missed(answer: Int?) | stopped
+pub type Marking = right | missed(answer: Int?)
 
 pub fn play(edit conversation: Conversation, round: Round, is_guided: Bool) -> Outcome {
   // A round is right just if each of its questions was asked once, and answered right.
@@ -25,7 +25,8 @@ pub fn play(edit conversation: Conversation, round: Round, is_guided: Bool) -> O
   }
 
   claim if succeeds {
-    (result == :right) == every ask(_, _, _, _) returned marking { marking == :right }
+    ask never failed
+      and (result == :right) == every ask(_, _, _, _) returned marking { marking == :right }
   }
 
   claim if succeeds and result == :right { ask.calls.size == round.questions(is_guided).size }
@@ -58,7 +59,6 @@ pub fn play(edit conversation: Conversation, round: Round, is_guided: Bool) -> O
     match previous {
       :right => {}
       :missed(_) => outcome = :missed
-      :stopped => return :stopped
     }
   }
 
@@ -84,22 +84,17 @@ fn ask(
     marked == round
       and step == question
       and guided == is_guided
-      and last Conversation.take_reply(_, question, _) returned some(given)
+      and last Conversation.take_reply(_, question, _) returned given
       and given == reply
   }
 
-  claim if succeeds {
-    (result == :stopped) == (Conversation.prompt(_, _) returned none)
-  }
-
-  claim if succeeds and result != :stopped {
-    last mark(_, _, _, _) returned marking and marking == result
-  }
+  claim (fails Stopped(_)) == (Conversation.prompt failed Stopped(_))
+  claim if succeeds { last mark(_, _, _, _) returned marking and marking == result }
 
   // Nothing else on the screen says "Right."
   claim before Console.print(line) { (line == "Right.") == was_answered_right(round, question) }
 
-  reply = conversation.take_reply(question, question.prompt()) else return :stopped
+  reply = conversation.take_reply(question, question.prompt())
   mark(round, question, reply, is_guided)
 }
 

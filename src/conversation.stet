@@ -6,27 +6,27 @@ import ./secrets
 
 pub type Conversation { input: io.Reader }
 
+// The failure of anything that asks, once q has been typed or the input has ended. Each command
+// catches it, to say how far they got.
+pub data Stopped {}
+
 pub fn Conversation.new() -> Conversation { Conversation { input: io.stdin() } }
 
-// Asks until a reply is understood, and makes no comment on it. Returns none if the user
-// stopped.
-pub fn Conversation.take_reply(edit self, question: Question, wording: Str) -> Reply? {
-  // Only a reply that's understood, or the user stopping, ends a step.
+// Asks until a reply is understood, and makes no comment on it.
+pub fn Conversation.take_reply(edit self, question: Question, wording: Str) -> Reply {
+  // Only a reply that's understood, or stopping, ends a step.
+  claim (fails Stopped(_)) == (Conversation.prompt failed Stopped(_))
   claim if succeeds {
-    (result is none) == (Conversation.prompt(_, _) returned none)
-  }
-
-  claim if succeeds and result is not none {
     last Question.parse_reply(_, _) returned reply and reply == result
   }
 
   // The reply is what was typed.
   claim before Question.parse_reply(asked, line) {
-    asked == question and last Conversation.prompt(_, _) returned some(typed) and typed == line
+    asked == question and last Conversation.prompt(_, _) returned typed and typed == line
   }
 
   loop {
-    line = try @prompt(wording)
+    line = @prompt(wording)
     if question.parse_reply(line) is some(reply) { return reply }
 
     if question is :name and secrets.needs_three_letters(line) {
@@ -38,19 +38,17 @@ pub fn Conversation.take_reply(edit self, question: Question, wording: Str) -> R
   }
 }
 
-// Waits for any line, and returns false if the user stopped.
-pub fn Conversation.carries_on(edit self, invitation: Str) -> Bool {
-  @prompt(invitation) is not none
-}
+// Waits for any line.
+pub fn Conversation.pause(edit self, invitation: Str) { _ = @prompt(invitation) }
 
-// Returns none if the user typed q, or the input has ended.
-pub fn Conversation.prompt(edit self, text: Str) -> Text? {
+pub fn Conversation.prompt(edit self, text: Str) -> Text {
   Stdout.write("\n{text} ")
   bytes = @input.read_line() else {
     Console.print("")
-    return none
+    fail Stopped {}
   }
 
   line = bytes.utf8_lossy()
-  if quiz.is_quit(line) { none } else { line }
+  if quiz.is_quit(line) { fail Stopped {} }
+  line
 }

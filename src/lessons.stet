@@ -1,7 +1,7 @@
 // The course. Each lesson doubles the tray, and so adds one mask.
 import random
 import ./coach
-import ./conversation { Conversation }
+import ./conversation { Conversation, Stopped }
 import ./quiz { Role }
 import ./secrets
 import ./tray { CoinCount, Tray }
@@ -97,7 +97,10 @@ pub fn run(first: Lesson, seed: u64) {
   for lesson in first..=pages.size {
     page = pages[lesson - 1]
     Console.print("\n== Lesson {lesson} of {pages.size}: {page.coins} coins ==\n")
-    if not (teach(edit conversation, page) and drill(edit conversation, edit rng, page.coins)) {
+    {
+      teach(edit conversation, page)
+      drill(edit conversation, edit rng, page.coins)
+    } catch Stopped(_) {
       Console.print("\nTo carry on from here, run: onecoin learn --lesson {lesson}")
       return
     }
@@ -108,17 +111,15 @@ pub fn run(first: Lesson, seed: u64) {
   Console.print("You're ready for an audience. To stay sharp, run: onecoin practice")
 }
 
-// Returns false if the learner stopped.
-fn teach(edit conversation: Conversation, page: Page) -> Bool {
+fn teach(edit conversation: Conversation, page: Page) {
   Console.print("{page.text}\n\nThe secrets are:\n\n{secrets.chart(page.coins)}")
-  if not conversation.carries_on("Press Enter for an example.") { return false }
+  conversation.pause("Press Enter for an example.")
 
   Console.print("\n{working.of_turning(Tray(page.coins, page.heads), page.secret)}")
-  conversation.carries_on("Press Enter to try it yourself.")
+  conversation.pause("Press Enter to try it yourself.")
 }
 
-// Returns false if the learner stopped.
-fn drill(edit conversation: Conversation, edit rng: random.Rng, coins: CoinCount) -> Bool {
+fn drill(edit conversation: Conversation, edit rng: random.Rng, coins: CoinCount) {
   // A learner who has just been shown a tray's answers can't pass by copying them.
   claim before coach.play(_, round, _) {
     if last coach.play(_, missed, _) returned :missed { round.tray != missed.tray }
@@ -131,12 +132,9 @@ fn drill(edit conversation: Conversation, edit rng: random.Rng, coins: CoinCount
       match coach.play(edit conversation, round, next.is_guided) {
         :right => break
         :missed => Console.print("\nTry that again on a new tray.")
-        :stopped => return false
       }
 
       round = quiz.deal_again(edit rng, round)
     }
   }
-
-  true
 }

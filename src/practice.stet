@@ -2,7 +2,7 @@
 import cli
 import random
 import ./coach
-import ./conversation { Conversation }
+import ./conversation { Conversation, Stopped }
 import ./quiz { Role }
 import ./tray { CoinCount }
 
@@ -25,12 +25,9 @@ pub fn run(options: Options, seed: u64) {
   while finished < options.rounds {
     role: Role = options.role else (if finished % 2 == 0 { :read } else { :turn })
     Console.print("\nRound {finished + 1} of {options.rounds}")
-    match coach.play(edit conversation, quiz.deal(edit rng, role, options.coins), options.guided) {
-      :right => right += 1
-      :missed => {}
-      :stopped => break
-    }
-
+    round = quiz.deal(edit rng, role, options.coins)
+    outcome = coach.play(edit conversation, round, options.guided) catch Stopped(_) { break }
+    if outcome == :right { right += 1 }
     finished += 1
   }
 

@@ -3,7 +3,7 @@ import cli
 import random
 import ./act { Conjuror, Names, Part, Performance }
 import ./coach { Marking }
-import ./conversation { Conversation }
+import ./conversation { Conversation, Stopped }
 import ./drawing
 import ./feedback
 import ./practice { RoundCount }
@@ -33,34 +33,38 @@ pub fn run(names: Names, options: Options, seed: u64) {
     roles = "{names[turner]} turns, and {names[1 - turner]} reads"
     Console.print("\nRound {index + 1} of {options.rounds}: {roles}.")
     dealt = quiz.deal(edit rng, :turn, options.coins)
-    performance = perform(edit conversation, names, turner, dealt) else break
-    if not review(edit conversation, edit score, names, performance) { break }
+    {
+      performance = perform(edit conversation, names, turner, dealt)
+      review(edit conversation, edit score, names, performance)
+    } catch Stopped(_) {
+      break
+    }
   }
 
   Console.print("\n{score.report(names)}")
 }
 
-// Runs the act up to the reader's answer. Returns none if either conjuror stopped.
+// Runs the act up to the reader's answer.
 fn perform(
   edit conversation: Conversation,
   names: Names,
   turner: Conjuror,
   dealt: Round,
-) -> Performance? {
+) -> Performance {
   proved require dealt.role == :turn
 
   // The performance has what each conjuror was shown, and what they answered.
-  claim if succeeds and result is some(performance) {
-    performance.turn.conjuror == turner
-      and performance.turn.round == dealt
-      and take_part(_, turner, dealt) returned some(performance.turn)
-      and last take_part(_, _, _) returned some(performance.reading)
+  claim if succeeds {
+    result.turn.conjuror == turner
+      and result.turn.round == dealt
+      and take_part(_, turner, dealt) returned result.turn
+      and last take_part(_, _, _) returned result.reading
   }
 
   // Once a coin is given, the screen is wiped. It then gets just fixed words, the reader's name and
   // the tray that was left.
   claim before Stdout.write(bytes) {
-    if last take_part(_, _, _) returned some(_) {
+    if last take_part(_, _, _) returned _ {
       if Stdout.write(wipe) called {
         bytes == "\n{names[1 - turner]}, press Enter to walk in. ".bytes
           or bytes == "\nWhat is the secret called? ".bytes
@@ -71,7 +75,7 @@ fn perform(
   }
 
   claim before Console.print(line) {
-    if last take_part(_, _, _) returned some(turn) {
+    if last take_part(_, _, _) returned turn {
       Stdout.write(wipe) called and is_for_reader(line, dealt.tray.turned(turn.answer))
     }
   }
@@ -80,18 +84,13 @@ fn perform(
   claim never uses Stdout except [Stdout.write, Console.print]
 
   reader = 1 - turner
-  if not conversation.carries_on(
-    "{names[turner]}, press Enter when {names[reader]} has looked away."
-  ) {
-    return none
-  }
-
-  turn = try take_part(edit conversation, turner, dealt)
+  conversation.pause("{names[turner]}, press Enter when {names[reader]} has looked away.")
+  turn = take_part(edit conversation, turner, dealt)
   Stdout.write(wipe)
-  if not conversation.carries_on("{names[reader]}, press Enter to walk in.") { return none }
+  conversation.pause("{names[reader]}, press Enter to walk in.")
 
   left = dealt.tray.turned(turn.answer)
-  reading = try take_part(edit conversation, reader, quiz.reading_of(left))
+  reading = take_part(edit conversation, reader, quiz.reading_of(left))
   Performance(turn, reading)
 }
 
@@ -102,23 +101,20 @@ spec fn is_for_reader(line: Str, left: Tray) -> Bool {
     or line == "Your partner has turned a coin. You walk in and see:\n\n{drawing.whole(left)}"
 }
 
-// Shows a conjuror their tray, and takes their answer with no comment. Returns none if they
-// stopped.
-fn take_part(edit conversation: Conversation, conjuror: Conjuror, round: Round) -> Part? {
-  claim if succeeds and result is some(part) {
-    part.conjuror == conjuror
-      and part.round == round
-      and last parse_answer(_, _) returned some(part.answer)
+// Shows a conjuror their tray, and takes their answer with no comment.
+fn take_part(edit conversation: Conversation, conjuror: Conjuror, round: Round) -> Part {
+  claim if succeeds {
+    result.conjuror == conjuror
+      and result.round == round
+      and last parse_answer(_, _) returned some(result.answer)
   }
 
-  claim if succeeds and result is some(part) and round.role == :turn {
-    part.answer < round.tray.coins
-  }
+  claim if succeeds and round.role == :turn { result.answer < round.tray.coins }
 
   Console.print("{scene(round)}\n\n{drawing.whole(round.tray)}")
   shown = Clock.monotonic()
   loop {
-    line = try conversation.prompt(round.last_step().prompt())
+    line = conversation.prompt(round.last_step().prompt())
     if parse_answer(round, line) is some(answer) {
       return Part { conjuror, round, answer, took: Clock.monotonic() - shown }
     }
@@ -152,13 +148,13 @@ fn wanted(round: Round) -> Text {
   }
 }
 
-// Scores a performance, gives the verdict, and traces each slip. Returns false if they stopped.
+// Scores a performance, gives the verdict, and traces each slip.
 fn review(
   edit conversation: Conversation,
   edit score: Score,
   names: Names,
   performance: Performance,
-) -> Bool {
+) {
   // The performance is scored once, even if they stop while it's traced.
   claim Score.add.calls.size <= 1 and Score.add(_, performance) called
 
@@ -169,15 +165,15 @@ fn review(
         or (part == performance.reading and not performance.was_read_right()))
   }
 
-  claim if succeeds and result {
+  claim if succeeds {
     (performance.was_turned_right() or trace_slip(part: performance.turn) called)
       and (performance.was_read_right() or trace_slip(part: performance.reading) called)
   }
 
   // Each is traced on their own reply, even if their partner then stops.
-  claim before trace_slip(part, reply) { ask_number(_, _, part) returned some(reply) }
-  claim if succeeds {
-    after ask_number(_, _, part) returned some(reply) { trace_slip(part, reply) called }
+  claim before trace_slip(part, reply) { ask_number(_, _, part) returned reply }
+  claim if succeeds or fails Stopped(_) {
+    after ask_number(_, _, part) returned reply { trace_slip(part, reply) called }
   }
 
   // Slips are counted against whoever was just traced, by how their number was marked.
@@ -185,10 +181,10 @@ fn review(
     last trace_slip(traced, _) returned marking and traced == part and marking == number
   }
 
-  // One conjuror's working can give away the other's number. So while a number is still owed, the
-  // screen gets just the verdict, the questions and fixed words.
+  // One conjuror's working can give away the other's number. So while a number is still owed and
+  // nobody has stopped, the screen gets just the verdict, the questions and fixed words.
   claim before Console.print(line) {
-    if is_number_owed(names, performance) {
+    if is_number_owed(names, performance) and not (Conversation.prompt failed Stopped(_)) {
       line == "\n{performance.report(names)}"
         or line == "Type a number, ? to be shown, or q to stop."
         or line == ""
@@ -209,7 +205,7 @@ fn review(
   slipped = [performance.turn, performance.reading].filter(part => not part.is_right())
   var replies = List<Reply>()
   for part in slipped {
-    replies.push(ask_number(edit conversation, names, part) else break)
+    replies.push(ask_number(edit conversation, names, part) catch Stopped(_) { break })
   }
 
   for at, reply in replies {
@@ -218,23 +214,21 @@ fn review(
     score.add_slips(part, trace_slip(part, reply))
   }
 
-  replies.size == slipped.size
+  if replies.size < slipped.size { fail Stopped {} }
 }
 
-// Someone who slipped has yet to answer for their number, and nobody has stopped.
+// Someone who slipped has yet to answer for their number.
 spec fn is_number_owed(names: Names, performance: Performance) -> Bool {
-  not Conversation.prompt(_, _) returned none
-    and not ((performance.was_turned_right() or has_given_number(names[performance.turn.conjuror]))
-      and (performance.was_read_right() or has_given_number(names[performance.reading.conjuror])))
+  not ((performance.was_turned_right() or has_given_number(names[performance.turn.conjuror]))
+    and (performance.was_read_right() or has_given_number(names[performance.reading.conjuror])))
 }
 
 spec fn has_given_number(name: Str) -> Bool {
-  Conversation.take_reply(_, :number, "{name}, what number did you make the tray?") returned some(_)
+  Conversation.take_reply(_, :number, "{name}, what number did you make the tray?") returned _
 }
 
 // A coin or a name alone can't show which step failed, so this asks for the number before it.
-// Returns none if they stopped.
-fn ask_number(edit conversation: Conversation, names: Names, part: Part) -> Reply? {
+fn ask_number(edit conversation: Conversation, names: Names, part: Part) -> Reply {
   // The reply is the one that was given under this conjuror's name.
   claim if succeeds {
     last Conversation.take_reply(_, :number, wording) returned reply

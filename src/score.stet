@@ -80,7 +80,7 @@ pub fn Score.add_slips(edit self, part: Part, number: Marking) {
       wrong = feedback.masks_gone_wrong(tray, answer, tray.spells())
       for mask in 0..6 { slips.masks[mask] += Int(wrong.has(mask)) }
     }
-    :missed(_) | :stopped => {}
+    :missed(_) => {}
   }
 }
 
