@@ -10,11 +10,9 @@ pub const legend = "{drawing.head} is heads and {drawing.tail} is tails. A coin'
 pub const instructions = "{legend}\nType ? to be shown a step, or q to stop."
 pub const reader_scene = "Your partner has turned a coin. You walk in and see:"
 
-// How a round ended. It's right only if all of its steps were.
+// How a step or a round was marked. Asking to be shown is a miss, and a round is right only if all
+// of its steps were.
 pub type Outcome = right | missed
-
-// How one step ended. A miss has the wrong answer, if one was given.
-pub type Marking = right | missed(answer: Int?)
 
 pub fn play(edit conversation: Conversation, round: Round, is_guided: Bool) -> Outcome {
   // A round is right just if each of its questions was asked once, and answered right.
@@ -26,7 +24,7 @@ pub fn play(edit conversation: Conversation, round: Round, is_guided: Bool) -> O
 
   claim if succeeds {
     ask never failed
-      and (result == :right) == every ask(_, _, _, _) returned marking { marking == :right }
+      and (result == :right) == every ask(_, _, _, _) returned outcome { outcome == :right }
   }
 
   claim if succeeds and result == :right { ask.calls.size == round.questions(is_guided).size }
@@ -44,11 +42,11 @@ pub fn play(edit conversation: Conversation, round: Round, is_guided: Bool) -> O
   }
 
   Console.print("{scene(round)}\n\n{drawing.whole(round.tray)}")
-  var outcome = Outcome.right, previous = Marking.right
+  var outcome = Outcome.right, previous = Outcome.right
   for question in round.questions(is_guided) {
     // The working for a missed count can push a large tray, or the other counts, off the screen.
     if round.tray.coins >= 16 {
-      if question is :count(_) and previous is :missed(_) {
+      if question is :count(_) and previous == :missed {
         Console.print("\n{drawing.whole(round.tray)}")
       } else if question is :number and outcome == :missed {
         Console.print("\n{working.counts(round.tray)}")
@@ -56,10 +54,7 @@ pub fn play(edit conversation: Conversation, round: Round, is_guided: Bool) -> O
     }
 
     previous = ask(edit conversation, round, question, is_guided)
-    match previous {
-      :right => {}
-      :missed(_) => outcome = :missed
-    }
+    if previous == :missed { outcome = :missed }
   }
 
   outcome
@@ -78,7 +73,7 @@ fn ask(
   round: Round,
   question: Question,
   is_guided: Bool,
-) -> Marking {
+) -> Outcome {
   // The learner's reply to this question is marked, unless they stop.
   claim before mark(marked, step, reply, guided) {
     marked == round
@@ -89,7 +84,7 @@ fn ask(
   }
 
   claim (fails Stopped(_)) == (Conversation.prompt failed Stopped(_))
-  claim if succeeds { last mark(_, _, _, _) returned marking and marking == result }
+  claim if succeeds { last mark(_, _, _, _) returned outcome and outcome == result }
 
   // Nothing else on the screen says "Right."
   claim before Console.print(line) { (line == "Right.") == was_answered_right(round, question) }
@@ -105,7 +100,7 @@ spec fn was_answered_right(round: Round, question: Question) -> Bool {
 }
 
 // Tells the learner that a reply is right, or else shows them the working.
-pub fn mark(round: Round, question: Question, reply: Reply, is_guided: Bool) -> Marking {
+pub fn mark(round: Round, question: Question, reply: Reply, is_guided: Bool) -> Outcome {
   // The learner is told "Right." just for a right answer, and is corrected for a wrong one.
   spec is_right = reply is :answer(answer) and round.is_right(question, answer)
   claim (result == :right) == is_right
@@ -118,23 +113,16 @@ pub fn mark(round: Round, question: Question, reply: Reply, is_guided: Bool) -> 
   claim if reply is :answer(_) and not is_right { feedback.correction called }
   claim after feedback.correction(_, _, _, _) returned text { Console.print(text) called }
 
-  // A miss has the answer that was given, if there was one.
-  claim if not is_right {
-    result == if reply is :answer(answer) { :missed(answer) } else { :missed(none) }
-  }
-
-  match reply {
+  response = match reply {
     :answer(answer) if round.is_right(question, answer) => {
       Console.print("Right.")
-      :right
+      return :right
     }
-    :answer(answer) => miss(feedback.correction(round, question, answer, is_guided), answer)
-    :no_coin => miss(feedback.no_coin_turned(round))
-    :show_me => miss("\n{feedback.solution(round, question)}")
+    :answer(answer) => feedback.correction(round, question, answer, is_guided)
+    :no_coin => feedback.no_coin_turned(round)
+    :show_me => "\n{feedback.solution(round, question)}"
   }
-}
 
-fn miss(explanation: Str, answer: Int? = none) -> Marking {
-  Console.print(explanation)
-  :missed(answer)
+  Console.print(response)
+  :missed
 }

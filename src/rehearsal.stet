@@ -2,7 +2,7 @@
 import cli
 import random
 import ./act { Conjuror, Names, Part, Performance }
-import ./coach { Marking }
+import ./coach
 import ./conversation { Conversation, Stopped }
 import ./drawing
 import ./feedback
@@ -176,9 +176,9 @@ fn review(
     after ask_number(_, _, part) returned reply { trace_slip(part, reply) called }
   }
 
-  // Slips are counted against whoever was just traced, by how their number was marked.
+  // Slips are counted against whoever was just traced, by the reply that was marked.
   claim before Score.add_slips(_, part, number) {
-    last trace_slip(traced, _) returned marking and traced == part and marking == number
+    last trace_slip(traced, reply) returned _ and traced == part and reply == number
   }
 
   // One conjuror's working can give away the other's number. So while a number is still owed and
@@ -211,7 +211,8 @@ fn review(
   for at, reply in replies {
     part = slipped[at]
     if slipped.size == 2 { Console.print("\n{names[part.conjuror]}'s working:") }
-    score.add_slips(part, trace_slip(part, reply))
+    trace_slip(part, reply)
+    score.add_slips(part, reply)
   }
 
   if replies.size < slipped.size { fail Stopped {} }
@@ -239,8 +240,8 @@ fn ask_number(edit conversation: Conversation, names: Names, part: Part) -> Repl
   conversation.take_reply(:number, "{names[part.conjuror]}, what number did you make the tray?")
 }
 
-// Shows the working for a reply to `ask_number`, and returns how it was marked.
-fn trace_slip(part: Part, reply: Reply) -> Marking {
+// Shows the working for a reply to `ask_number`.
+fn trace_slip(part: Part, reply: Reply) {
   proved require not part.is_right()
 
   // The reply is marked as in an unguided round, on the tray that this conjuror saw.
@@ -248,7 +249,7 @@ fn trace_slip(part: Part, reply: Reply) -> Marking {
     marked == part.round and question == :number and given == reply and not is_guided
   }
 
-  claim last coach.mark(_, _, _, _) returned marking and marking == result
+  claim coach.mark called
 
   // The coin or the name is only blamed after a right number.
   claim before feedback.correction(_, question, _, _) {
@@ -264,5 +265,4 @@ fn trace_slip(part: Part, reply: Reply) -> Marking {
   }
 
   Console.print("\n{working}")
-  number
 }

@@ -1,7 +1,7 @@
 // The score of a rehearsal.
 import ./act { Conjuror, Names, Part, Performance }
-import ./coach { Marking }
 import ./feedback
+import ./quiz { Reply }
 import ./tray { Tray }
 import ./trick { Mask }
 
@@ -53,8 +53,8 @@ fn Tally.add(edit self, is_right: Bool) {
   if is_right { @right += 1 }
 }
 
-// Takes a part that went wrong, and the marking of the number that its conjuror made the tray.
-pub fn Score.add_slips(edit self, part: Part, number: Marking) {
+// Takes a part that went wrong, and its conjuror's reply for the number that they made the tray.
+pub fn Score.add_slips(edit self, part: Part, number: Reply) {
   // Tracing changes no mark, and nothing of the partner's.
   claim @secrets == old @secrets and @cards[1 - part.conjuror] == (old @cards)[1 - part.conjuror]
   spec was = (old @cards)[part.conjuror]
@@ -63,9 +63,9 @@ pub fn Score.add_slips(edit self, part: Part, number: Marking) {
   // A right number counts against the last step, and a wrong one against the masks that it has
   // wrong.
   claim @cards[part.conjuror].slips.coin
-    == was.slips.coin + Int(number == :right and part.round.role == :turn)
+    == was.slips.coin + Int(is_right_number(number, part.round.tray) and part.round.role == :turn)
   claim @cards[part.conjuror].slips.name
-    == was.slips.name + Int(number == :right and part.round.role == :read)
+    == was.slips.name + Int(is_right_number(number, part.round.tray) and part.round.role == :read)
   claim every mask: Mask {
     @cards[part.conjuror].slips.masks[mask]
       == was.slips.masks[mask] + Int(has_wrong(number, part.round.tray, mask))
@@ -73,20 +73,25 @@ pub fn Score.add_slips(edit self, part: Part, number: Marking) {
 
   tray = part.round.tray
   edit slips = @cards[part.conjuror].slips
-  match number {
-    :right if part.round.role == :turn => slips.coin += 1
-    :right => slips.name += 1
-    :missed(some(answer)) if answer < tray.coins => {
-      wrong = feedback.masks_gone_wrong(tray, answer, tray.spells())
-      for mask in 0..6 { slips.masks[mask] += Int(wrong.has(mask)) }
+  :answer(answer) = number else return
+  if part.round.is_right(:number, answer) {
+    match part.round.role {
+      :turn => slips.coin += 1
+      :read => slips.name += 1
     }
-    :missed(_) => {}
+  } else if answer < tray.coins {
+    wrong = feedback.masks_gone_wrong(tray, answer, tray.spells())
+    for mask in 0..6 { slips.masks[mask] += Int(wrong.has(mask)) }
   }
 }
 
+spec fn is_right_number(number: Reply, tray: Tray) -> Bool {
+  number == :answer(trick.read_coin_by_coin(tray.heads))
+}
+
 // The number is one that the tray could spell, and it has this mask wrong.
-spec fn has_wrong(number: Marking, tray: Tray, mask: Mask) -> Bool {
-  number is :missed(some(answer))
+spec fn has_wrong(number: Reply, tray: Tray, mask: Mask) -> Bool {
+  number is :answer(answer)
     and 0 <= answer < tray.coins
     and trick.has_weight(answer, mask)
       != trick.has_weight(trick.read_coin_by_coin(tray.heads), mask)
