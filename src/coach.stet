@@ -4,6 +4,7 @@ import ./drawing
 import ./feedback
 import ./quiz { Question, Reply, Round }
 import ./secrets
+import ./tray { Tray }
 import ./working
 
 pub const legend = "{drawing.head} is heads and {drawing.tail} is tails. A coin's number is its row's plus its column's."
@@ -42,22 +43,29 @@ pub fn play(edit conversation: Conversation, round: Round, is_guided: Bool) -> O
   }
 
   Console.print("{scene(round)}\n\n{drawing.whole(round.tray)}")
-  var outcome = Outcome.right, previous = Outcome.right
+  var last_missed: Question? = none
   for question in round.questions(is_guided) {
-    // The working for a missed count can push a large tray, or the other counts, off the screen.
-    if round.tray.coins >= 16 {
-      if question is :count(_) and previous == :missed {
-        Console.print("\n{drawing.whole(round.tray)}")
-      } else if question is :number and outcome == :missed {
-        Console.print("\n{working.counts(round.tray)}")
-      }
-    }
-
-    previous = ask(edit conversation, round, question, is_guided)
-    if previous == :missed { outcome = :missed }
+    if reminder(round.tray, question, last_missed) is some(text) { Console.print("\n{text}") }
+    if ask(edit conversation, round, question, is_guided) == :missed { last_missed = question }
   }
 
-  outcome
+  if last_missed is none { :right } else { :missed }
+}
+
+// On a tray of at least this many coins, the working for a missed count can push the tray, or the
+// other counts, off a screen of 24 lines.
+const large_tray_coins = 16
+
+// Returns what has to be shown again before a question: the tray if the count before it was missed,
+// or all the counts if they're about to be added up and any was missed.
+fn reminder(tray: Tray, question: Question, last_missed: Question?) -> Text? {
+  if tray.coins < large_tray_coins { return none }
+  some(:count(missed)) = last_missed else return none
+  match question {
+    :count(mask) if mask == missed + 1 => drawing.whole(tray)
+    :number => working.counts(tray)
+    else => none
+  }
 }
 
 fn scene(round: Round) -> Text {
