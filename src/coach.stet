@@ -2,7 +2,8 @@
 import ./conversation { Conversation, Stopped }
 import ./drawing
 import ./feedback
-import ./quiz { Question, Reply, Round }
+import ./quiz { Question, Round }
+import ./replies { Reply }
 import ./secrets
 import ./tray { Tray }
 import ./working
@@ -34,7 +35,7 @@ pub fn play(edit conversation: Conversation, round: Round, is_guided: Bool) -> O
   // unless the learner asks to be shown.
   claim before drawing.under_masks(_, masks) {
     not is_guided
-      or (last Question.parse_reply(asked, _) returned some(reply) and match reply {
+      or (last replies.parse(asked, _) returned reply and match reply {
         :show_me => true
         :answer(answer) =>
           asked is :count(mask) and masks == [mask] and not round.is_right(asked, answer)
@@ -103,8 +104,7 @@ fn ask(
 
 // The learner's latest reply was the right answer.
 spec fn was_answered_right(round: Round, question: Question) -> Bool {
-  last Question.parse_reply(_, _) returned some(:answer(answer))
-    and round.is_right(question, answer)
+  last replies.parse(_, _) returned :answer(answer) and round.is_right(question, answer)
 }
 
 // Tells the learner that a reply is right, or else shows them the working.

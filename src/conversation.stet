@@ -1,8 +1,8 @@
 // The conversation with whoever is at the terminal, a line at a time. That's one learner, or both
 // conjurors in a rehearsal.
 import io
-import ./quiz { Question, Reply }
-import ./secrets
+import ./quiz { Question }
+import ./replies { Reply, Unclear }
 
 pub type Conversation { input: io.Reader }
 
@@ -12,28 +12,32 @@ pub data Stopped {}
 
 pub fn Conversation.new() -> Conversation { Conversation { input: io.stdin() } }
 
-// Asks until a reply is understood, and makes no comment on it.
+// Takes the reply to one step of the working, and makes no comment on it.
 pub fn Conversation.take_reply(edit self, question: Question, wording: Str) -> Reply {
   // Only a reply that's understood, or stopping, ends a step.
   claim (fails Stopped(_)) == (Conversation.prompt failed Stopped(_))
-  claim if succeeds {
-    last Question.parse_reply(_, _) returned reply and reply == result
-  }
+  claim if succeeds { last replies.parse(_, _) returned reply and reply == result }
 
   // The reply is what was typed.
-  claim before Question.parse_reply(asked, line) {
+  claim before replies.parse(asked, line) {
     asked == question and last Conversation.prompt(_, _) returned typed and typed == line
   }
 
+  @ask_until_understood(wording, can_be_shown: true, line => replies.parse(question, line))
+}
+
+// Asks again, with a hint, for as long as `parse` fails.
+pub fn Conversation.ask_until_understood<T: Owned>(
+  edit self,
+  wording: Str,
+  can_be_shown: Bool,
+  parse: fn(Str) -> T fails Unclear,
+) -> T {
   loop {
     line = @prompt(wording)
-    if question.parse_reply(line) is some(reply) { return reply }
-
-    if question is :name and secrets.needs_three_letters(line) {
-      Console.print(secrets.three_letters_hint)
-    } else {
-      wanted = if question is :name { "a color and an animal" } else { "a number" }
-      Console.print("Type {wanted}, ? to be shown, or q to stop.")
+    return parse(line) catch unclear {
+      Console.print(unclear.hint(can_be_shown))
+      continue
     }
   }
 }
@@ -41,7 +45,7 @@ pub fn Conversation.take_reply(edit self, question: Question, wording: Str) -> R
 // Waits for any line.
 pub fn Conversation.pause(edit self, invitation: Str) { _ = @prompt(invitation) }
 
-pub fn Conversation.prompt(edit self, text: Str) -> Text {
+fn Conversation.prompt(edit self, text: Str) -> Text {
   Stdout.write("\n{text} ")
   bytes = @input.read_line() else {
     Console.print("")
@@ -49,6 +53,6 @@ pub fn Conversation.prompt(edit self, text: Str) -> Text {
   }
 
   line = bytes.utf8_lossy()
-  if quiz.is_quit(line) { fail Stopped {} }
+  if replies.is_quit(line) { fail Stopped {} }
   line
 }

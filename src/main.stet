@@ -8,6 +8,7 @@ import ./rehearsal
 import ./secrets
 import ./self_check
 import ./tray { Tray }
+import ./trick { Number }
 import ./working
 
 // Teaches two conjurors to pass a secret by turning over one coin.
@@ -55,13 +56,16 @@ fn parse_names(first: Str, second: Str) -> act.Names {
   [first, second]
 }
 
-fn show_turning(tray: Tray, whispered: Str) {
-  if secrets.needs_three_letters(whispered) {
-    fail cli.invalid("onecoin", system.unquoted_line(secrets.three_letters_hint))
+fn parse_secret(typed: Str) -> Number {
+  secrets.from_name_or_number(typed) catch refusal {
+    fail cli.invalid("onecoin", match refusal {
+      :not_a_secret => "SECRET has to be a name such as green-cat, or 0 to 63"
+      :black_or_blue => system.unquoted_line(secrets.three_letters_hint)
+    })
   }
+}
 
-  secret = secrets.from_name_or_number(whispered)
-    else fail cli.invalid("onecoin", "SECRET has to be a name such as green-cat, or 0 to 63")
+fn show_turning(tray: Tray, secret: Number) {
   if secret >= tray.coins {
     fail cli.invalid("onecoin", "{tray.coins} coins can only pass secrets 0 to {tray.coins - 1}")
   }
@@ -112,7 +116,7 @@ fn run(command: Command) -> u8 {
     :rehearse(first, second, options) =>
       rehearsal.run(parse_names(first, second), options, seed_or_random(options.seed))
     :read(typed) => Console.print(working.of_reading(parse_tray(typed)))
-    :turn(typed, whispered) => show_turning(parse_tray(typed), whispered)
+    :turn(typed, whispered) => show_turning(parse_tray(typed), parse_secret(whispered))
     :secrets => Console.print(secrets.chart(64))
     :check(options) => return check(options)
   }

@@ -117,18 +117,3 @@ pub fn Question.prompt(self) -> Text {
     :coin => "Which coin do you turn?"
   }
 }
-
-pub fn is_quit(line: Str) -> Bool { line.trim().lower_ascii() is "q" | "quit" }
-
-pub type Reply = answer(Int) | no_coin | show_me
-
-// Returns none if the line isn't understood. A number that's too large for the tray is still an
-// answer, since it shows a slip in the working.
-pub fn Question.parse_reply(self, line: Str) -> Reply? {
-  text = line.trim().lower_ascii()
-  if text == "?" { return :show_me }
-  if text == "none" and self is :coin { return :no_coin }
-
-  answer: Int? = if self is :name { secrets.from_name(text) } else { text.parse_digits(10) }
-  :answer(try answer)
-}

@@ -108,16 +108,6 @@ test "each coin shows heads half the time, and matches any other coin half the t
   }
 }
 
-test "replies" {
-  expect Question.coin.parse_reply(" 70 ") == :answer(70)
-  expect Question.coin.parse_reply("None") == :no_coin
-  expect Question.name.parse_reply("Green cat") == :answer(34)
-  expect Question.name.parse_reply("34") is none
-  expect Question.number.parse_reply(each("", "-1", "none", "red ant", "9".repeat(30))) is none
-  expect is_quit(each("q", " QUIT")) and not is_quit("")
-  expect Question.number.parse_reply("?") == :show_me
-}
-
 test "only the count of the heads under a mask is marked right" (word: u64, mask: Mask) {
   round = Round(each(Role.all), Tray(each(2, 8, 64), word), 1)
   count = count_under(weights[mask], heads_in(round.tray.coins, round.tray.heads))

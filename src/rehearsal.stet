@@ -7,11 +7,11 @@ import ./conversation { Conversation, Stopped }
 import ./drawing
 import ./feedback
 import ./practice { RoundCount }
-import ./quiz { Reply, Round }
+import ./quiz { Round }
+import ./replies { Reply }
 import ./score { Score }
 import ./secrets
 import ./tray { CoinCount, Tray }
-import ./trick { Number }
 
 pub data Options {
   coins: CoinCount = 64,   // the size of the tray: 2, 4, 8, 16, 32 or 64
@@ -106,25 +106,20 @@ fn take_part(edit conversation: Conversation, conjuror: Conjuror, round: Round) 
   claim if succeeds {
     result.conjuror == conjuror
       and result.round == round
-      and last parse_answer(_, _) returned some(result.answer)
+      and last replies.parse_on_stage(_, _) returned result.answer
   }
 
   claim if succeeds and round.role == :turn { result.answer < round.tray.coins }
 
   Console.print("{scene(round)}\n\n{drawing.whole(round.tray)}")
   shown = Clock.monotonic()
-  loop {
-    line = conversation.prompt(round.last_step().prompt())
-    if parse_answer(round, line) is some(answer) {
-      return Part { conjuror, round, answer, took: Clock.monotonic() - shown }
-    }
+  answer = conversation.ask_until_understood(
+    round.last_step().prompt(),
+    can_be_shown: false,
+    line => replies.parse_on_stage(round, line),
+  )
 
-    if round.role == :read and secrets.needs_three_letters(line) {
-      Console.print(secrets.three_letters_hint)
-    } else {
-      Console.print("Type {wanted(round)}, or q to stop.")
-    }
-  }
+  Part { conjuror, round, answer, took: Clock.monotonic() - shown }
 }
 
 // Unlike in practice, the turner isn't given the secret's number.
@@ -132,19 +127,6 @@ fn scene(round: Round) -> Text {
   match round.role {
     :turn => "The audience whispers \"{secrets.name(round.secret)}\", and lays out:"
     :read => coach.reader_scene
-  }
-}
-
-// Only a coin that's on the tray can be turned, but any secret can be named.
-fn parse_answer(round: Round, line: Str) -> Number? {
-  some(:answer(answer)) = round.last_step().parse_reply(line) else return none
-  if round.role == :turn and answer >= round.tray.coins { none } else { Number.of(answer) }
-}
-
-fn wanted(round: Round) -> Text {
-  match round.role {
-    :turn => "a coin from 0 to {round.tray.coins - 1}"
-    :read => "a color and an animal"
   }
 }
 
@@ -203,19 +185,19 @@ fn review(
   score.add(performance)
   Console.print("\n{performance.report(names)}")
   slipped = [performance.turn, performance.reading].filter(part => not part.is_right())
-  var replies = List<Reply>()
+  var numbers = List<Reply>()
   for part in slipped {
-    replies.push(ask_number(edit conversation, names, part) catch Stopped(_) { break })
+    numbers.push(ask_number(edit conversation, names, part) catch Stopped(_) { break })
   }
 
-  for at, reply in replies {
+  for at, reply in numbers {
     part = slipped[at]
     if slipped.size == 2 { Console.print("\n{names[part.conjuror]}'s working:") }
     trace_slip(part, reply)
     score.add_slips(part, reply)
   }
 
-  if replies.size < slipped.size { fail Stopped {} }
+  if numbers.size < slipped.size { fail Stopped {} }
 }
 
 // Someone who slipped has yet to answer for their number.

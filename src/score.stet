@@ -1,7 +1,7 @@
 // The score of a rehearsal.
 import ./act { Conjuror, Names, Part, Performance }
 import ./feedback
-import ./quiz { Reply }
+import ./replies { Reply }
 import ./tray { Tray }
 import ./trick { Mask }
 

@@ -11,18 +11,16 @@ pub fn animal(secret: Number) -> Str { animals[secret % 8] }
 
 pub fn name(secret: Number) -> Text { "{color(secret)} {animal(secret)}" }
 
-// Either word may be cut short.
-pub fn from_name(text: Str) -> Number? {
-  (color_part, animal_part) = try split_name(text)
-  from_parts(color_part, animal_part)
-}
+pub type Refusal =
+  | not_a_secret
+  | black_or_blue  // it would be a name, but its color is cut so short that it fits both
 
 pub const three_letters_hint = "Black and blue need three letters: type bla or blu."
 
-// Whether the text fails as a name only because its color could be black or blue.
-pub fn needs_three_letters(text: Str) -> Bool {
-  (color_part, animal_part) = split_name(text) else return false
-  color_part is "b" | "bl" and find_by_start(animals, animal_part) is not none
+// Either word may be cut short.
+pub fn from_name(text: Str) -> Number {
+  (color_part, animal_part) = split_name(text) else fail Refusal.not_a_secret
+  from_parts(color_part, animal_part)
 }
 
 // Returns what was typed for the color and for the animal, whose initials may be run together.
@@ -41,17 +39,17 @@ spec fn could_mean(color_part: [u8], animal_part: [u8], secret: Number) -> Bool 
   color(secret).starts_with(color_part) and animal(secret).starts_with(animal_part)
 }
 
-fn from_parts(color_part: [u8], animal_part: [u8]) -> Number? {
+fn from_parts(color_part: [u8], animal_part: [u8]) -> Number {
   // However a name is cut short, it's never taken for another secret's.
-  claim if result is some(found) {
+  claim if succeeds {
     every secret: Number {
-      could_mean(color_part, animal_part, secret) == (secret == found)
+      could_mean(color_part, animal_part, secret) == (secret == result)
     }
   }
 
   // It's only refused if it could be another's too.
   claim every secret: Number {
-    if result is none and could_mean(color_part, animal_part, secret) {
+    if fails and could_mean(color_part, animal_part, secret) {
       any other: Number {
         other != secret and could_mean(color_part, animal_part, other)
       }
@@ -61,22 +59,29 @@ fn from_parts(color_part: [u8], animal_part: [u8]) -> Number? {
   // A name in full always means its own secret.
   claim every secret: Number {
     if color_part == color(secret).bytes and animal_part == animal(secret).bytes {
-      result == secret
+      succeeds and result == secret
     }
   }
 
-  8 * (try find_by_start(colors, color_part)) + (try find_by_start(animals, animal_part))
+  :one(column) = find_by_start(animals, animal_part) else fail Refusal.not_a_secret
+  match find_by_start(colors, color_part) {
+    :one(row) => 8 * row + column
+    :no_word => fail Refusal.not_a_secret
+    // A guess would mark someone on an answer that they didn't give.
+    :several => fail Refusal.black_or_blue
+  }
 }
 
-// Returns none unless just one word starts this way. "b" and "bl" could be black or blue, and a
-// guess would mark someone on an answer that they didn't give.
-fn find_by_start(words: [Str; 8], start: [u8]) -> Int? {
-  if words.count(word => word.starts_with(start)) > 1 { return none }
-  words.find_where(word => word.starts_with(start))
+type Found = no_word | one(index: Int) | several
+
+fn find_by_start(words: [Str; 8], start: [u8]) -> Found {
+  if words.count(word => word.starts_with(start)) > 1 { return :several }
+  :one(words.find_where(word => word.starts_with(start)) else return :no_word)
 }
 
-pub fn from_name_or_number(text: Str) -> Number? {
-  if text.parse_digits(10) is some(number) { Number.of(number) } else { from_name(text) }
+pub fn from_name_or_number(text: Str) -> Number {
+  number = text.parse_digits(10) else return from_name(text)
+  Number.of(number) else fail Refusal.not_a_secret
 }
 
 // Returns a table of the first `count` secrets, with a color in each row and an animal in each

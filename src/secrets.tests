@@ -21,20 +21,26 @@ test "every cut of a name is its own secret, unless it could be black or blue" {
   for color_size in 1..=color(secret).size {
     for animal_size in 1..=animal(secret).size {
       color_part = color(secret)[..color_size]
-      found = from_name("{color_part} {animal(secret)[..animal_size]}")
-      if color_part is "b" | "bl" { expect found is none } else { expect found == secret }
+      text = "{color_part} {animal(secret)[..animal_size]}"
+      if color_part is "b" | "bl" {
+        expect from_name(text) fails :black_or_blue
+      } else {
+        expect from_name(text) == secret
+      }
     }
   }
 }
 
 test "a short name needs both parts in order, with no wrong or extra letter" {
   text = each("g", "green", "g-", "-c", "-", "c g", "g c c", "grn cat", "green cats", "reen at")
-  expect from_name(text) is none
+  expect from_name(text) fails :not_a_secret
 }
 
 test "the initials may be run together, and nothing else may" {
   expect from_name(each("gc", "GC", " gC ")) == 34
-  expect from_name(each("gcat", "greenc", "greencat", "gca", "grc", "cg", "gc c", "é")) is none
+  expect from_name(
+    each("gcat", "greenc", "greencat", "gca", "grc", "cg", "gc c", "é")
+  ) fails :not_a_secret
 }
 
 test "two letters are a secret just if they're its initials, and no other's" {
@@ -42,11 +48,11 @@ test "two letters are a secret just if they're its initials, and no other's" {
     for second in "abcdefghijklmnopqrstuvwxyz".chars {
       row = "-royg-pw".char_list().find(first)
       column = "abcdefgh".char_list().find(second)
-      found = from_name("{first}{second}")
+      text = "{first}{second}"
       if row is some(eights) and column is some(ones) {
-        expect found == 8 * eights + ones
+        expect from_name(text) == 8 * eights + ones
       } else {
-        expect found is none
+        expect from_name(text) fails
       }
     }
   }
@@ -54,7 +60,7 @@ test "two letters are a secret just if they're its initials, and no other's" {
 
 test "anything else isn't a secret" {
   text = each("", "cat", "cat green", "pink cat", "green cat cat", "64", "-1", "-green-cat-x")
-  expect from_name_or_number(text) is none
+  expect from_name_or_number(text) fails :not_a_secret
 }
 
 test "a small chart has only its own secrets" {
