@@ -4,13 +4,10 @@ import ./drawing
 import ./feedback
 import ./quiz { Question, Round }
 import ./replies { Reply }
-import ./secrets
 import ./tray { Tray }
 import ./working
 
-pub const legend = "{drawing.head} is heads and {drawing.tail} is tails. A coin's number is its row's plus its column's."
-pub const instructions = "{legend}\nType ? to be shown a step, or q to stop."
-pub const reader_scene = "Your partner has turned a coin. You walk in and see:"
+pub const instructions = "{drawing.legend}\nType ? to be shown a step, or q to stop."
 
 // How a step or a round was marked. Asking to be shown is a miss, and a round is right only if all
 // of its steps were.
@@ -43,7 +40,7 @@ pub fn play(edit conversation: Conversation, round: Round, is_guided: Bool) -> O
       })
   }
 
-  Console.print("{scene(round)}\n\n{drawing.whole(round.tray)}")
+  Console.print(round.scene(gives_number: true))
   var last_missed: Question? = none
   for question in round.questions(is_guided) {
     if reminder(round.tray, question, last_missed) is some(text) { Console.print("\n{text}") }
@@ -66,14 +63,6 @@ fn reminder(tray: Tray, question: Question, last_missed: Question?) -> Text? {
     :count(mask) if mask == missed + 1 => drawing.whole(tray)
     :number => working.counts(tray)
     else => none
-  }
-}
-
-fn scene(round: Round) -> Text {
-  match round.role {
-    :read => reader_scene
-    :turn =>
-      "The audience whispers \"{secrets.name(round.secret)}\" ({round.secret}), and lays out:"
   }
 }
 

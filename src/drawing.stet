@@ -2,9 +2,12 @@
 import ./tray { Tray }
 import ./trick { Mask, Number }
 
-pub const head = "●"
-pub const tail = "○"
+const head = "●"
+const tail = "○"
 const uncovered = "·"
+
+pub const legend =
+  "{head} is heads and {tail} is tails. A coin's number is its row's plus its column's."
 
 // Three panels and their labels fit in 80 columns.
 const panels_abreast = 3

@@ -15,7 +15,7 @@ import ./working
 type Command =
   | learn(Learn)  // take the lessons, from 2 coins up to 64
   | practice(practice.Options)  // be dealt trays, and have your answers checked
-  | rehearse(name: Text, name_: Text, rehearsal.Options)  // do the act together, as on stage
+  | rehearse(name: Text, name_: Text, Rehearse)  // do the act together, as on stage
   | read(tray: Text)  // show how to read a tray, such as TTHHTHTT
   | turn(tray: Text, secret: Text)  // show how to pass a secret, such as black-fox or 5
   | secrets  // list the secrets and their numbers
@@ -24,6 +24,11 @@ type Command =
 data Learn {
   lesson: lessons.Lesson = 1,  // the lesson to start from
   seed: u64?,                  // deal the same trays again
+}
+
+data Rehearse {
+  deals: practice.Deals,
+  seed: u64?,  // deal the same trays again
 }
 
 data Check {
@@ -114,7 +119,7 @@ fn run(command: Command) -> u8 {
     :learn(options) => lessons.run(options.lesson, seed_or_random(options.seed))
     :practice(options) => practice.run(options, seed_or_random(options.seed))
     :rehearse(first, second, options) =>
-      rehearsal.run(parse_names(first, second), options, seed_or_random(options.seed))
+      rehearsal.run(parse_names(first, second), options.deals, seed_or_random(options.seed))
     :read(typed) => Console.print(working.of_reading(parse_tray(typed)))
     :turn(typed, whispered) => show_turning(parse_tray(typed), parse_secret(whispered))
     :secrets => Console.print(secrets.chart(64))

@@ -1,5 +1,6 @@
 // Deals a round, lists its steps, and says which answers are right. coach.stet does the asking.
 import random
+import ./drawing
 import ./secrets
 import ./tray { CoinCount, Tray }
 import ./trick { Mask, Number }
@@ -42,6 +43,20 @@ pub fn deal_again(edit rng: random.Rng, missed: Round) -> Round {
     round = deal(edit rng, missed.role, missed.tray.coins)
     if round.tray != missed.tray { return round }
   }
+}
+
+// Returns what a conjuror hears and sees. A learner who's turning is given the secret's number as
+// well as its name, but on stage there's only the name.
+pub fn Round.scene(self, gives_number: Bool) -> Text {
+  opening = match @role {
+    :read => "Your partner has turned a coin. You walk in and see:"
+    :turn => {
+      number = if gives_number { " ({@secret})" } else { "" }
+      "The audience whispers \"{secrets.name(@secret)}\"{number}, and lays out:"
+    }
+  }
+
+  "{opening}\n\n{drawing.whole(@tray)}"
 }
 
 pub type Question =

@@ -1,38 +1,28 @@
 // Two conjurors run the act at one terminal, as on stage.
-import cli
 import random
 import ./act { Conjuror, Names, Part, Performance }
 import ./coach
 import ./conversation { Conversation, Stopped }
 import ./drawing
 import ./feedback
-import ./practice { RoundCount }
+import ./practice { Deals }
 import ./quiz { Round }
 import ./replies { Reply }
 import ./score { Score }
-import ./secrets
-import ./tray { CoinCount, Tray }
-
-pub data Options {
-  coins: CoinCount = 64,   // the size of the tray: 2, 4, 8, 16, 32 or 64
-  rounds: RoundCount = 6,  // how many trays to deal
-  seed: u64?,              // deal the same trays again
-}
-
-pub Options is cli.Cli
+import ./tray { Tray }
 
 // Moves the cursor to the top, clears the screen, and clears the scrollback.
 const wipe = "\u{1b}[H\u{1b}[2J\u{1b}[3J"
 
-pub fn run(names: Names, options: Options, seed: u64) {
+pub fn run(names: Names, deals: Deals, seed: u64) {
   var conversation = Conversation(), rng = random.new(seed)
-  Console.print("{coach.legend}\nNothing is marked until you have both answered. Type q to stop.")
+  Console.print("{drawing.legend}\nNothing is marked until you have both answered. Type q to stop.")
   var score = Score()
-  for index in 0..options.rounds {
+  for index in 0..deals.rounds {
     turner = index % 2
     roles = "{names[turner]} turns, and {names[1 - turner]} reads"
-    Console.print("\nRound {index + 1} of {options.rounds}: {roles}.")
-    dealt = quiz.deal(edit rng, :turn, options.coins)
+    Console.print("\nRound {index + 1} of {deals.rounds}: {roles}.")
+    dealt = quiz.deal(edit rng, :turn, deals.coins)
     {
       performance = perform(edit conversation, names, turner, dealt)
       review(edit conversation, edit score, names, performance)
@@ -111,7 +101,7 @@ fn take_part(edit conversation: Conversation, conjuror: Conjuror, round: Round) 
 
   claim if succeeds and round.role == :turn { result.answer < round.tray.coins }
 
-  Console.print("{scene(round)}\n\n{drawing.whole(round.tray)}")
+  Console.print(round.scene(gives_number: false))
   shown = Clock.monotonic()
   answer = conversation.ask_until_understood(
     round.last_step().prompt(),
@@ -120,14 +110,6 @@ fn take_part(edit conversation: Conversation, conjuror: Conjuror, round: Round) 
   )
 
   Part { conjuror, round, answer, took: Clock.monotonic() - shown }
-}
-
-// Unlike in practice, the turner isn't given the secret's number.
-fn scene(round: Round) -> Text {
-  match round.role {
-    :turn => "The audience whispers \"{secrets.name(round.secret)}\", and lays out:"
-    :read => coach.reader_scene
-  }
 }
 
 // Scores a performance, gives the verdict, and traces each slip.
