@@ -1,14 +1,14 @@
 // Two conjurors run the act at one terminal, as on stage.
+import io
 import random
 import ./act { Conjuror, Names, Part, Performance }
-import ./coach
 import ./conversation { Conversation, Stopped }
 import ./drawing
-import ./feedback
 import ./practice { Deals }
 import ./quiz { Round }
-import ./replies { Reply }
+import ./replies
 import ./score { Score }
+import ./tracing
 import ./tray { Tray }
 
 // Moves the cursor to the top, clears the screen, and clears the scrollback.
@@ -112,7 +112,7 @@ fn take_part(edit conversation: Conversation, conjuror: Conjuror, round: Round) 
   Part { conjuror, round, answer, took: Clock.monotonic() - shown }
 }
 
-// Scores a performance, gives the verdict, and traces each slip.
+// Does all that follows the reader's answer.
 fn review(
   edit conversation: Conversation,
   edit score: Score,
@@ -122,111 +122,21 @@ fn review(
   // The performance is scored once, even if they stop while it's traced.
   claim Score.add.calls.size <= 1 and Score.add(_, performance) called
 
-  // Only a conjuror who slipped is asked about it, and by their own name.
-  claim before ask_number(_, named, part) {
-    named == names
-      and ((part == performance.turn and not performance.was_turned_right())
-        or (part == performance.reading and not performance.was_read_right()))
-  }
-
-  claim if succeeds {
-    (performance.was_turned_right() or trace_slip(part: performance.turn) called)
-      and (performance.was_read_right() or trace_slip(part: performance.reading) called)
-  }
-
-  // Each is traced on their own reply, even if their partner then stops.
-  claim before trace_slip(part, reply) { ask_number(_, _, part) returned reply }
-  claim if succeeds or fails Stopped(_) {
-    after ask_number(_, _, part) returned reply { trace_slip(part, reply) called }
-  }
-
-  // Slips are counted against whoever was just traced, by the reply that was marked.
-  claim before Score.add_slips(_, part, number) {
-    last trace_slip(traced, reply) returned _ and traced == part and reply == number
-  }
-
-  // One conjuror's working can give away the other's number. So while a number is still owed and
-  // nobody has stopped, the screen gets just the verdict, the questions and fixed words.
-  claim before Console.print(line) {
-    if is_number_owed(names, performance) and not (Conversation.prompt failed Stopped(_)) {
-      line == "\n{performance.report(names)}"
-        or line == "Type a number, ? to be shown, or q to stop."
-        or line == ""
-    }
-  }
-
-  claim before Stdout.write(bytes) {
-    any name in names {
-      bytes == "\n{name}, what number did you make the tray? ".bytes
-    }
-  }
-
+  // It's this performance that's judged and traced, and nothing else prints or counts a slip.
+  claim before give_verdict(named, judged) { named == names and judged == performance }
+  claim before tracing.run(_, _, named, traced) { named == names and traced == performance }
+  claim tracing.run.calls.size == 1 and succeeds == (tracing.run returned _)
+  claim never uses Stdout except [give_verdict, tracing.run]
+  claim never uses Score.add_slips except [tracing.run]
   claim never uses Log
-  claim never uses Stdout except [Stdout.write, Console.print]
 
   score.add(performance)
+  give_verdict(names, performance)
+  tracing.run(edit conversation, edit score, names, performance)
+}
+
+fn give_verdict(names: Names, performance: Performance) {
+  claim io.printed() == "\n{performance.report(names)}\n".bytes
+
   Console.print("\n{performance.report(names)}")
-  slipped = [performance.turn, performance.reading].filter(part => not part.is_right())
-  var numbers = List<Reply>()
-  for part in slipped {
-    numbers.push(ask_number(edit conversation, names, part) catch Stopped(_) { break })
-  }
-
-  for at, reply in numbers {
-    part = slipped[at]
-    if slipped.size == 2 { Console.print("\n{names[part.conjuror]}'s working:") }
-    trace_slip(part, reply)
-    score.add_slips(part, reply)
-  }
-
-  if numbers.size < slipped.size { fail Stopped {} }
-}
-
-// Someone who slipped has yet to answer for their number.
-spec fn is_number_owed(names: Names, performance: Performance) -> Bool {
-  not ((performance.was_turned_right() or has_given_number(names[performance.turn.conjuror]))
-    and (performance.was_read_right() or has_given_number(names[performance.reading.conjuror])))
-}
-
-spec fn has_given_number(name: Str) -> Bool {
-  Conversation.take_reply(_, :number, "{name}, what number did you make the tray?") returned _
-}
-
-// A coin or a name alone can't show which step failed, so this asks for the number before it.
-fn ask_number(edit conversation: Conversation, names: Names, part: Part) -> Reply {
-  // The reply is the one that was given under this conjuror's name.
-  claim if succeeds {
-    last Conversation.take_reply(_, :number, wording) returned reply
-      and wording.starts_with(names[part.conjuror])
-      and reply == result
-  }
-
-  conversation.take_reply(:number, "{names[part.conjuror]}, what number did you make the tray?")
-}
-
-// Shows the working for a reply to `ask_number`.
-fn trace_slip(part: Part, reply: Reply) {
-  proved require not part.is_right()
-
-  // The reply is marked as in an unguided round, on the tray that this conjuror saw.
-  claim before coach.mark(marked, question, given, is_guided) {
-    marked == part.round and question == :number and given == reply and not is_guided
-  }
-
-  claim coach.mark called
-
-  // The coin or the name is only blamed after a right number.
-  claim before feedback.correction(_, question, _, _) {
-    question == :number or last coach.mark(_, _, _, _) returned :right
-  }
-
-  round = part.round
-  number = coach.mark(round, :number, reply, is_guided: false)
-  working = if number == :right {
-    feedback.correction(round, round.last_step(), part.answer, is_guided: false)
-  } else {
-    feedback.solution(round, round.last_step())
-  }
-
-  Console.print("\n{working}")
 }
