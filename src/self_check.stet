@@ -10,6 +10,11 @@ import ./trick { Heads, Number }
 pub type TrayCount = Int where it >= 1
 type Column = Int where 0 <= it < 8
 
+// The two roles are parameters, so that tests can see a faulty one caught. A reader says what each
+// lane's tray spells. A turner takes a tray, what it spells and a secret, and leaves a tray.
+type Reader = pure fn(Trays) -> Numbers
+type Turner = pure fn(Heads, Number, Number) -> Heads
+
 // Each batch has its own generator, so a seed gives the same trays on any number of cores.
 // A team is eight batches, which are dealt side by side.
 const batch_size = 4096
@@ -43,12 +48,10 @@ pub fn Report.verdict(self) -> Text {
 }
 
 // What a reader of 64 trays at once makes of one tray.
-spec fn reading(read: pure fn(Trays) -> Numbers, heads: Heads) -> Number {
-  Int(read([heads; lanes])[0])
-}
+spec fn reading(read: Reader, heads: Heads) -> Number { Int(read([heads; lanes])[0]) }
 
 // A tray is read the same in any lane, whatever is in the others.
-spec fn keeps_lanes_apart(read: pure fn(Trays) -> Numbers) -> Bool {
+spec fn keeps_lanes_apart(read: Reader) -> Bool {
   every trays: Trays {
     every k in 0..lanes { read(trays)[k] == reading(read, trays[k]) }
   }
@@ -56,12 +59,7 @@ spec fn keeps_lanes_apart(read: pure fn(Trays) -> Numbers) -> Bool {
 
 // For each secret, the conjuror turns just the coin that the tray's number xor the secret names,
 // and the reader then names the secret.
-spec fn passes_every_secret(
-  heads: Heads,
-  spelled: Number,
-  read: pure fn(Trays) -> Numbers,
-  conjure: pure fn(Heads, Number, Number) -> Heads,
-) -> Bool {
+spec fn passes_every_secret(heads: Heads, spelled: Number, read: Reader, conjure: Turner) -> Bool {
   every secret in 0..64 {
     conjure(heads, spelled, secret) ^ heads == u64(1) << (spelled ^ secret)
       and reading(read, conjure(heads, spelled, secret)) == secret
@@ -69,11 +67,7 @@ spec fn passes_every_secret(
 }
 
 // The masks agree with going coin by coin, and every secret is passed.
-spec fn passes(
-  heads: Heads,
-  read: pure fn(Trays) -> Numbers,
-  conjure: pure fn(Heads, Number, Number) -> Heads,
-) -> Bool {
+spec fn passes(heads: Heads, read: Reader, conjure: Turner) -> Bool {
   opaque
   reading(read, heads) == trick.read_coin_by_coin(heads)
     and passes_every_secret(heads, reading(read, heads), read, conjure)
@@ -93,8 +87,8 @@ spec fn Report.is_true_of(
   seed: u64,
   start: Int,
   end: Int,
-  read: pure fn(Trays) -> Numbers,
-  conjure: pure fn(Heads, Number, Number) -> Heads,
+  read: Reader,
+  conjure: Turner,
 ) -> Bool {
   0 <= start <= end <= Int.max_value()
     and @trays == end - start
@@ -122,25 +116,14 @@ pub fn run(trays: TrayCount, seed: u64) -> Report {
 // Nothing calls this, and it has to stay that way. A function is only proved for the closures that
 // it's passed, and the real roles never fail, so a check that caught nothing could be proved of
 // them. This has `run_on` and its helpers proved for any roles, however faulty.
-pub fn run_on_any_roles(
-  trays: TrayCount,
-  seed: u64,
-  read: pure fn(Trays) -> Numbers,
-  conjure: pure fn(Heads, Number, Number) -> Heads,
-) -> Report {
+pub fn run_on_any_roles(trays: TrayCount, seed: u64, read: Reader, conjure: Turner) -> Report {
   proved require keeps_lanes_apart(read)
   claim result.is_true_of(seed, 0, trays, read, conjure)
 
   run_on(trays, seed, read, conjure)
 }
 
-// The two roles are parameters, so that tests can see a faulty one caught.
-fn run_on(
-  trays: TrayCount,
-  seed: u64,
-  read: pure fn(Trays) -> Numbers,
-  conjure: pure fn(Heads, Number, Number) -> Heads,
-) -> Report {
+fn run_on(trays: TrayCount, seed: u64, read: Reader, conjure: Turner) -> Report {
   proved require keeps_lanes_apart(read)
   claim result.is_true_of(seed, 0, trays, read, conjure)
 
@@ -166,8 +149,8 @@ fn try_teams(
   seed: u64,
   start: Size,
   end: Size,
-  read: pure fn(Trays) -> Numbers,
-  conjure: pure fn(Heads, Number, Number) -> Heads,
+  read: Reader,
+  conjure: Turner,
 ) -> Report {
   proved require keeps_lanes_apart(read)
   proved require start <= end and (end - 1) * team_size < trays
@@ -191,13 +174,7 @@ fn try_teams(
 }
 
 // Tries the first `size` trays of a team's batches.
-simd fn try_team(
-  seed: u64,
-  team: Size,
-  size: Size,
-  read: pure fn(Trays) -> Numbers,
-  conjure: pure fn(Heads, Number, Number) -> Heads,
-) -> Report {
+simd fn try_team(seed: u64, team: Size, size: Size, read: Reader, conjure: Turner) -> Report {
   proved require keeps_lanes_apart(read)
   proved require size <= team_size and team * team_size + size <= Int.max_value()
   claim result.is_true_of(seed, team * team_size, team * team_size + size, read, conjure)
@@ -277,7 +254,7 @@ inline fn deal(
 }
 
 // Returns what each tray spells, and a bit for each that spells something else coin by coin.
-inline fn read_both_ways(trays: Trays, read: pure fn(Trays) -> Numbers) -> (Numbers, u64) {
+inline fn read_both_ways(trays: Trays, read: Reader) -> (Numbers, u64) {
   proved require keeps_lanes_apart(read)
   claim is_read_both_ways(trays, result.0, result.1, read)
 
@@ -292,8 +269,8 @@ inline fn try_eight(
   spelled: Numbers,
   disagreed: u64,
   first: Int,
-  read: pure fn(Trays) -> Numbers,
-  conjure: pure fn(Heads, Number, Number) -> Heads,
+  read: Reader,
+  conjure: Turner,
 ) -> u64 {
   require 0 <= first <= lanes - 8
   proved require keeps_lanes_apart(read) and is_read_both_ways(trays, spelled, disagreed, read)
@@ -321,8 +298,8 @@ inline fn try_eight(
 inline fn try_every_secret(
   trays: [Heads; 8],
   spelled: [Number; 8],
-  read: pure fn(Trays) -> Numbers,
-  conjure: pure fn(Heads, Number, Number) -> Heads,
+  read: Reader,
+  conjure: Turner,
 ) -> u8 {
   proved require keeps_lanes_apart(read)
   claim every k in 0..8 {
@@ -370,7 +347,7 @@ inline fn turn_column(
   trays: [Heads; 8],
   spelled: [Number; 8],
   column: Column,
-  conjure: pure fn(Heads, Number, Number) -> Heads,
+  conjure: Turner,
 ) -> (Trays, [u64; 8]) {
   claim every lane in 0..lanes {
     result.0[lane]

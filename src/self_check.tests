@@ -1,18 +1,17 @@
 import random
 
+// The roles as they're written for one tray at a time.
+type PlainReader = pure fn(Heads) -> Number
+type PlainTurner = pure fn(Heads, Number) -> Heads
+
 fn true_read(heads: Heads) -> Number { trick.read(heads) }
 
 fn true_conjure(heads: Heads, secret: Number) -> Heads {
   trick.conjure(heads, trick.read(heads), secret)
 }
 
-// Runs the self-check on roles that are written for one tray at a time.
-fn run_with(
-  count: TrayCount,
-  seed: u64,
-  read: pure fn(Heads) -> Number,
-  conjure: pure fn(Heads, Number) -> Heads,
-) -> Report {
+// Runs the self-check on plain roles.
+fn run_with(count: TrayCount, seed: u64, read: PlainReader, conjure: PlainTurner) -> Report {
   run_on(
     count,
     seed,
@@ -37,12 +36,7 @@ fn trays_of(seed: u64, count: Int) -> List<Heads> {
 }
 
 // The self-check as SPEC.md describes it, one tray and one secret at a time.
-fn plain_run(
-  count: TrayCount,
-  seed: u64,
-  read: pure fn(Heads) -> Number,
-  conjure: pure fn(Heads, Number) -> Heads,
-) -> Report {
+fn plain_run(count: TrayCount, seed: u64, read: PlainReader, conjure: PlainTurner) -> Report {
   failed = trays_of(seed, count).filter(heads => {
     var passed = read(heads) == trick.read_coin_by_coin(heads)
     for secret in 0..64 {

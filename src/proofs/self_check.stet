@@ -1,21 +1,11 @@
 // Why the self-check's loops leave nothing out.
 part of self_check
 
-spec fn turns_coin(
-  heads: Heads,
-  spelled: Number,
-  coin: Number,
-  conjure: pure fn(Heads, Number, Number) -> Heads,
-) -> Bool {
+spec fn turns_coin(heads: Heads, spelled: Number, coin: Number, conjure: Turner) -> Bool {
   conjure(heads, spelled, spelled ^ coin) ^ heads == u64(1) << coin
 }
 
-spec fn turns_column(
-  heads: Heads,
-  spelled: Number,
-  column: Column,
-  conjure: pure fn(Heads, Number, Number) -> Heads,
-) -> Bool {
+spec fn turns_column(heads: Heads, spelled: Number, column: Column, conjure: Turner) -> Bool {
   every row in 0..8 { turns_coin(heads, spelled, 8 * row + column, conjure) }
 }
 
@@ -23,19 +13,14 @@ spec fn is_read_back(
   heads: Heads,
   spelled: Number,
   coin: Number,
-  read: pure fn(Trays) -> Numbers,
-  conjure: pure fn(Heads, Number, Number) -> Heads,
+  read: Reader,
+  conjure: Turner,
 ) -> Bool {
   reading(read, conjure(heads, spelled, spelled ^ coin)) == spelled ^ coin
 }
 
 // Going through the coins by row and column tries every secret.
-proof fn the_coins_cover_the_secrets(
-  heads: Heads,
-  spelled: Number,
-  read: pure fn(Trays) -> Numbers,
-  conjure: pure fn(Heads, Number, Number) -> Heads,
-) {
+proof fn the_coins_cover_the_secrets(heads: Heads, spelled: Number, read: Reader, conjure: Turner) {
   claim passes_every_secret(heads, spelled, read, conjure)
     == ((every column in 0..8 { turns_column(heads, spelled, column, conjure) })
       and every row in 0..8 {
@@ -77,12 +62,7 @@ spec fn is_deal(trays: Trays, seed: u64, team: Size, dealt: Int) -> Bool {
   }
 }
 
-spec fn is_read_both_ways(
-  trays: Trays,
-  spelled: Numbers,
-  disagreed: u64,
-  read: pure fn(Trays) -> Numbers,
-) -> Bool {
+spec fn is_read_both_ways(trays: Trays, spelled: Numbers, disagreed: u64, read: Reader) -> Bool {
   every k in 0..lanes {
     spelled[k] == reading(read, trays[k])
       and has_bit(disagreed, k) == (spelled[k] != trick.read_coin_by_coin(trays[k]))
@@ -97,8 +77,8 @@ spec fn is_tally(
   size: Size,
   seed: u64,
   team: Size,
-  read: pure fn(Trays) -> Numbers,
-  conjure: pure fn(Heads, Number, Number) -> Heads,
+  read: Reader,
+  conjure: Turner,
 ) -> Bool {
   heads = first_failure else return failures == 0 and earliest == size
   failures > 0
@@ -114,8 +94,8 @@ spec fn have_passed(
   size: Size,
   seed: u64,
   team: Size,
-  read: pure fn(Trays) -> Numbers,
-  conjure: pure fn(Heads, Number, Number) -> Heads,
+  read: Reader,
+  conjure: Turner,
 ) -> Bool {
   every batch in 0..dealers.count {
     every n in 0..dealt {
@@ -129,8 +109,8 @@ proof fn the_batches_cover_the_team(
   size: Size,
   seed: u64,
   team: Size,
-  read: pure fn(Trays) -> Numbers,
-  conjure: pure fn(Heads, Number, Number) -> Heads,
+  read: Reader,
+  conjure: Turner,
 ) {
   require size <= team_size and team * team_size + size <= Int.max_value()
   claim if have_passed(min(size, batch_size), size, seed, team, read, conjure) {
