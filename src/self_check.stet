@@ -1,4 +1,17 @@
 // Tries the trick on random trays, each against every secret, on all cores.
+//
+// The work is divided like this, from the largest piece down:
+// - A part is a run of teams, for one core to try (`try_teams`).
+// - A team is a batch for each of the eight dealers, who deal them side by side (`try_team`).
+// - A batch is a run of trays from one generator, so a seed gives the same trays on any number of
+//   cores. The seed's order is batch after batch, which isn't the order that they're tried in.
+// - A deal fills the 64 lanes with the next hands, and they're all read at once (`deal`).
+// - A hand is one tray from each batch of the team. Its trays are tried together (`try_hand`).
+// - A lane is a place in the vectors that side_by_side.stet reads, and holds one tray. To try a
+//   hand, the lanes take a copy of it for each row of coins, and one column's coins are turned.
+//
+// The spec functions come first, and say what the check has to find. The functions below `try_team`
+// are inline, so that they become part of its vector code. See `stet asm try_team` after any edit.
 part proofs/self_check
 
 import masks
@@ -8,21 +21,25 @@ import ./side_by_side { NumberByte, Numbers, Trays, lanes }
 import ./trick { Heads, Number }
 
 pub type TrayCount = Int where it >= 1
-type Column = Int where 0 <= it < 8
 
 // The two roles are parameters, so that tests can see a faulty one caught. A reader says what each
 // lane's tray spells. A turner takes a tray, what it spells and a secret, and leaves a tray.
 type Reader = pure fn(Trays) -> Numbers
 type Turner = pure fn(Heads, Number, Number) -> Heads
 
-// Each batch has its own generator, so a seed gives the same trays on any number of cores.
-// A team is eight batches, which are dealt side by side.
+const max_parts = 256
 const batch_size = 4096
 const team_size = dealers.count * batch_size
-const parts = 256
+const hand_size = dealers.count
+const hands_per_deal = lanes / hand_size
 
-// It takes this many trays from each dealer to fill the lanes.
-const deals = lanes / dealers.count
+type Hand = [Heads; hand_size]
+
+// The coins of a full tray. The lanes have room for just one hand to each row.
+const rows = 8
+const columns = 8
+
+type Column = Int where 0 <= it < columns
 
 pub type Report {
   pub readonly trays: Int = 0,
@@ -66,7 +83,8 @@ spec fn passes_every_secret(heads: Heads, spelled: Number, read: Reader, conjure
   }
 }
 
-// The masks agree with going coin by coin, and every secret is passed.
+// The masks agree with going coin by coin, and every secret is passed. This is opaque because the
+// proofs of the outer loops only carry it along, and needn't look inside.
 spec fn passes(heads: Heads, read: Reader, conjure: Turner) -> Bool {
   opaque
   reading(read, heads) == trick.read_coin_by_coin(heads)
@@ -97,20 +115,9 @@ spec fn Report.is_true_of(
 }
 
 pub fn run(trays: TrayCount, seed: u64) -> Report {
-  claim result.is_true_of(
-    seed,
-    0,
-    trays,
-    group => side_by_side.read(group),
-    (heads, spelled, secret) => trick.conjure(heads, spelled, secret),
-  )
+  claim result.is_true_of(seed, 0, trays, side_by_side.read, trick.conjure)
 
-  run_on(
-    trays,
-    seed,
-    group => side_by_side.read(group),
-    (heads, spelled, secret) => trick.conjure(heads, spelled, secret),
-  )
+  run_on(trays, seed, side_by_side.read, trick.conjure)
 }
 
 // Nothing calls this, and it has to stay that way. A function is only proved for the closures that
@@ -128,7 +135,7 @@ fn run_on(trays: TrayCount, seed: u64, read: Reader, conjure: Turner) -> Report 
   claim result.is_true_of(seed, 0, trays, read, conjure)
 
   teams = (trays - 1) / team_size + 1
-  share = (teams - 1) / parts + 1
+  share = (teams - 1) / max_parts + 1
   reports = parallel.filled_by((teams - 1) / share + 1, part => {
     try_teams(trays, seed, part * share, min((part + 1) * share, teams), read, conjure)
   })
@@ -183,35 +190,42 @@ simd fn try_team(seed: u64, team: Size, size: Size, read: Reader, conjure: Turne
   var dealing = Dealers(seed, team)
   var trays = [u64(0); lanes], spelled = [NumberByte(0); lanes], disagreed = u64(0)
 
-  // Each pass tries one tray from each batch. A loop over just `deals` passes would be unrolled,
-  // into more code than the processor can keep decoded, and would take a third longer.
+  // Each pass tries one hand, and deals first if the lanes are used up. An inner loop over a deal's
+  // hands would be unrolled, into more code than the processor can keep decoded, and would take a
+  // third longer.
   for dealt in 0..min(size, batch_size) {
     invariant is_tally(failures, first_failure, earliest, size, seed, team, read, conjure)
     invariant if failures == 0 { have_passed(dealt, size, seed, team, read, conjure) }
-    invariant dealing.have_dealt(seed, team, (dealt + deals - 1) / deals * deals)
-    invariant if dealt % deals != 0 {
-      is_deal(trays, seed, team, dealt / deals * deals)
+    invariant dealing.have_dealt(
+      seed,
+      team,
+      (dealt + hands_per_deal - 1) / hands_per_deal * hands_per_deal,
+    )
+    invariant if dealt % hands_per_deal != 0 {
+      is_deal(trays, seed, team, dealt / hands_per_deal * hands_per_deal)
         and is_read_both_ways(trays, spelled, disagreed, read)
     }
 
-    first = dealt % deals * dealers.count
+    first = dealt % hands_per_deal * hand_size
     if first == 0 {
       trays = deal(edit dealing, proof_only(seed), proof_only(team), proof_only(dealt))
       (spelled, disagreed) = read_both_ways(trays, read)
     }
 
-    var failed = try_eight(trays, spelled, disagreed, first, read, conjure)
+    var failed = try_hand(trays, spelled, disagreed, first, read, conjure)
     prove every batch in 0..dealers.count {
       trays[first + batch] == dealers.word(seed, dealers.count * team + batch, dealt)
     }
 
     while failed != 0 {
       invariant every k in 0..64 {
-        if has_bit(failed, k) { k < 8 and not passes(trays[first + k], read, conjure) }
+        if has_bit(failed, k) {
+          k < hand_size and not passes(trays[first + k], read, conjure)
+        }
       }
 
       invariant if failures == 0 {
-        every k in 0..8 {
+        every k in 0..hand_size {
           has_bit(failed, k)
             or k * batch_size + dealt >= size
             or passes(trays[first + k], read, conjure)
@@ -221,7 +235,8 @@ simd fn try_team(seed: u64, team: Size, size: Size, read: Reader, conjure: Turne
       batch = masks.first_set_bit(failed)
       failed = masks.clear_first_set_bit(failed)
 
-      // The last team may deal more trays than were asked for.
+      // The last team may deal more trays than were asked for. The batches are tried side by side,
+      // so a failure that's found later may still come first in the seed's order.
       index = batch * batch_size + dealt
       failures += Int(index < size)
       if index < earliest { (earliest, first_failure) = (index, trays[first + batch]) }
@@ -232,7 +247,8 @@ simd fn try_team(seed: u64, team: Size, size: Size, read: Reader, conjure: Turne
   Report { trays: size, failures, first_failure }
 }
 
-// Fills the lanes. The other parameters say how far the dealers have got.
+// Fills the lanes. The other parameters let the claims say how far the dealers have got, and aren't
+// passed as it runs.
 inline fn deal(
   edit dealing: Dealers,
   seed: ProofOnly<u64>,
@@ -240,14 +256,15 @@ inline fn deal(
   dealt: ProofOnly<Int>,
 ) -> Trays {
   proved require 0 <= dealt < batch_size and dealing.have_dealt(seed, team, dealt)
-  claim dealing.have_dealt(seed, team, dealt + deals) and is_deal(result, seed, team, dealt)
+  claim dealing.have_dealt(seed, team, dealt + hands_per_deal)
+    and is_deal(result, seed, team, dealt)
 
   var trays = [u64(0); lanes]
-  for n in 0..deals {
+  for n in 0..hands_per_deal {
     invariant dealing.have_dealt(seed, team, dealt + n)
 
-    words = dealing.next()
-    for k in 0..dealers.count { trays[dealers.count * n + k] = words[k] }
+    hand = dealing.next()
+    for k in 0..hand_size { trays[hand_size * n + k] = hand[k] }
   }
 
   trays
@@ -263,8 +280,8 @@ inline fn read_both_ways(trays: Trays, read: Reader) -> (Numbers, u64) {
   (spelled, masks.bitmask_x64(k => spelled[k] != expected[k]))
 }
 
-// Returns a bit for each tray that fails, of the eight that start at lane `first`.
-inline fn try_eight(
+// Returns a bit for each tray that fails, of the hand that starts at lane `first`.
+inline fn try_hand(
   trays: Trays,
   spelled: Numbers,
   disagreed: u64,
@@ -272,68 +289,78 @@ inline fn try_eight(
   read: Reader,
   conjure: Turner,
 ) -> u64 {
-  require 0 <= first <= lanes - 8
+  require 0 <= first <= lanes - hand_size
   proved require keeps_lanes_apart(read) and is_read_both_ways(trays, spelled, disagreed, read)
   claim every k in 0..64 {
-    has_bit(result, k) == (k < 8 and not passes(trays[first + k], read, conjure))
+    has_bit(result, k) == (k < hand_size and not passes(trays[first + k], read, conjure))
   }
 
-  var eight = [u64(0); 8], numbers = [Number(0); 8]
-  for k in 0..8 { eight[k] = trays[first + k] }
-  for k in 0..8 { numbers[k] = spelled[first + k] }
-  missed = try_every_secret(eight, numbers, read, conjure)
+  var hand = [u64(0); hand_size], numbers = [Number(0); hand_size]
+  for k in 0..hand_size {
+    hand[k] = trays[first + k]
+    numbers[k] = spelled[first + k]
+  }
+
+  missed = try_every_secret(hand, numbers, read, conjure)
   failed = u64(u8.wrap(disagreed >> first) | missed)
   prove every k in 0..64 {
-    has_bit(failed, k) == (k < 8 and (has_bit(disagreed, first + k) or (missed >> k) & 1 != 0))
+    has_bit(failed, k)
+      == (k < hand_size and (has_bit(disagreed, first + k) or (missed >> k) & 1 != 0))
   } by bits
 
   failed
 }
 
-// Turns and reads each of eight trays for all 64 secrets, and returns a bit for each that failed.
+// Turns and reads each tray of a hand for all 64 secrets, and returns a bit for each that failed.
 //
-// The lanes hold the eight trays with eight secrets each. A tray's secrets are taken in the order
-// of the coins that should pass them. All the loops are unrolled, so for a true conjuror the
-// compiler works out each coin as it builds, which leaves just the turning and the reading.
+// A tray's secrets are taken in the order of the coins that should pass them, a column at a time.
+// All the loops are unrolled, so for a true conjuror the compiler works out each coin as it builds,
+// which leaves just the turning and the reading.
 inline fn try_every_secret(
-  trays: [Heads; 8],
-  spelled: [Number; 8],
+  trays: Hand,
+  spelled: [Number; hand_size],
   read: Reader,
   conjure: Turner,
 ) -> u8 {
   proved require keeps_lanes_apart(read)
-  claim every k in 0..8 {
+  claim every k in 0..hand_size {
     ((result >> k) & 1 == 0) == passes_every_secret(trays[k], spelled[k], read, conjure)
   }
 
   var lane_spelled = [NumberByte(0); lanes]
-  for k in 0..lanes { lane_spelled[k] = u8(spelled[k % 8]) }
+  for k in 0..lanes { lane_spelled[k] = u8(spelled[k % hand_size]) }
 
-  var misturned = [u64(0); 8], misread = [u8(0); lanes]
-  for column in 0..8 {
-    invariant every k in 0..8 {
+  var misturned = [u64(0); hand_size], misread = [u8(0); lanes]
+  for column in 0..columns {
+    invariant every k in 0..hand_size {
       (misturned[k] == 0) == every c in 0..column { turns_column(trays[k], spelled[k], c, conjure) }
     }
 
     invariant every lane in 0..lanes {
       (misread[lane] == 0) == every c in 0..column {
-        is_read_back(trays[lane % 8], spelled[lane % 8], lane / 8 * 8 + c, read, conjure)
+        is_read_back(
+          trays[lane % hand_size],
+          spelled[lane % hand_size],
+          coin_for(lane, c),
+          read,
+          conjure,
+        )
       }
     }
 
     (left, wrong) = turn_column(trays, spelled, column, conjure)
-    for k in 0..8 { misturned[k] |= wrong[k] }
+    for k in 0..hand_size { misturned[k] |= wrong[k] }
     mark_misread(edit misread, read(left), lane_spelled, column)
   }
 
-  prove every k in 0..8 {
+  prove every k in 0..hand_size {
     passes_every_secret(trays[k], spelled[k], read, conjure)
-      == (misturned[k] == 0 and every row in 0..8 { misread[8 * row + k] == 0 })
+      == (misturned[k] == 0 and every row in 0..rows { misread[hand_size * row + k] == 0 })
   } by {
     the_coins_cover_the_secrets(trays[k], spelled[k], read, conjure)
-    prove every row in 0..8 {
-      (misread[8 * row + k] == 0) == every column in 0..8 {
-        is_read_back(trays[k], spelled[k], 8 * row + column, read, conjure)
+    prove every row in 0..rows {
+      (misread[hand_size * row + k] == 0) == every column in 0..columns {
+        is_read_back(trays[k], spelled[k], columns * row + column, read, conjure)
       }
     }
   }
@@ -341,29 +368,32 @@ inline fn try_every_secret(
   failed_trays(misturned, misread)
 }
 
-// Has each tray pass the eight secrets whose coins are in one column. Returns the trays that are
-// left, and for each of the eight a word that's 0 only if just the right coins were turned.
+// Has each tray pass the secrets whose coins are in one column. Returns the trays that are left,
+// and for each tray of the hand a word that's 0 only if just the right coins were turned.
 inline fn turn_column(
-  trays: [Heads; 8],
-  spelled: [Number; 8],
+  trays: Hand,
+  spelled: [Number; hand_size],
   column: Column,
   conjure: Turner,
-) -> (Trays, [u64; 8]) {
+) -> (Trays, [u64; hand_size]) {
   claim every lane in 0..lanes {
-    result.0[lane]
-      == conjure(trays[lane % 8], spelled[lane % 8], spelled[lane % 8] ^ (lane / 8 * 8 + column))
+    result.0[lane] == conjure(
+      trays[lane % hand_size],
+      spelled[lane % hand_size],
+      spelled[lane % hand_size] ^ coin_for(lane, column),
+    )
   }
 
-  claim every k in 0..8 {
+  claim every k in 0..hand_size {
     (result.1[k] == 0) == turns_column(trays[k], spelled[k], column, conjure)
   }
 
-  var left = [u64(0); lanes], misturned = [u64(0); 8]
-  for row in 0..8 {
-    coin = 8 * row + column
-    for k in 0..8 {
-      left[8 * row + k] = conjure(trays[k], spelled[k], spelled[k] ^ coin)
-      misturned[k] |= left[8 * row + k] ^ trays[k] ^ (u64(1) << coin)
+  var left = [u64(0); lanes], misturned = [u64(0); hand_size]
+  for row in 0..rows {
+    coin = columns * row + column
+    for k in 0..hand_size {
+      left[hand_size * row + k] = conjure(trays[k], spelled[k], spelled[k] ^ coin)
+      misturned[k] |= left[hand_size * row + k] ^ trays[k] ^ (u64(1) << coin)
     }
   }
 
@@ -379,23 +409,27 @@ inline fn mark_misread(
 ) {
   claim every k in 0..lanes {
     (misread[k] == 0)
-      == ((old misread)[k] == 0 and named[k] == Int(spelled[k]) ^ (k / 8 * 8 + column))
+      == ((old misread)[k] == 0 and named[k] == Int(spelled[k]) ^ coin_for(k, column))
   }
 
-  for k in 0..lanes { misread[k] |= named[k] ^ spelled[k] ^ u8(k / 8 * 8 + column) }
+  for k in 0..lanes {
+    row = k / hand_size
+    misread[k] |= named[k] ^ spelled[k] ^ u8(row * columns + column)
+  }
 }
 
-// Returns a bit for each tray that was turned wrongly, or misread in any of its eight lanes.
-inline fn failed_trays(misturned: [u64; 8], misread: [u8; lanes]) -> u8 {
-  claim every k in 0..8 {
+// Returns a bit for each tray that was turned wrongly, or misread in any of its lanes.
+inline fn failed_trays(misturned: [u64; hand_size], misread: [u8; lanes]) -> u8 {
+  claim every k in 0..hand_size {
     ((result >> k) & 1 == 0)
-      == (misturned[k] == 0 and every row in 0..8 { misread[8 * row + k] == 0 })
+      == (misturned[k] == 0 and every row in 0..rows { misread[hand_size * row + k] == 0 })
   } by bits
 
+  // Each row of lanes gives a byte, and the bytes are folded onto the lowest.
   var failed = masks.bitmask_x64(k => misread[k] != 0)
   failed |= failed >> 32
   failed |= failed >> 16
   failed |= failed >> 8
-  for k in 0..8 { failed |= u64(misturned[k] != 0) << k }
+  for k in 0..hand_size { failed |= u64(misturned[k] != 0) << k }
   u8.wrap(failed)
 }

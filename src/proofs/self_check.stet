@@ -1,12 +1,15 @@
 // Why the self-check's loops leave nothing out.
 part of self_check
 
+// The coin that should be turned in this lane, while a hand is tried on this column.
+spec fn coin_for(lane: Int, column: Column) -> Int { lane / hand_size * columns + column }
+
 spec fn turns_coin(heads: Heads, spelled: Number, coin: Number, conjure: Turner) -> Bool {
   conjure(heads, spelled, spelled ^ coin) ^ heads == u64(1) << coin
 }
 
 spec fn turns_column(heads: Heads, spelled: Number, column: Column, conjure: Turner) -> Bool {
-  every row in 0..8 { turns_coin(heads, spelled, 8 * row + column, conjure) }
+  every row in 0..rows { turns_coin(heads, spelled, columns * row + column, conjure) }
 }
 
 spec fn is_read_back(
@@ -22,10 +25,10 @@ spec fn is_read_back(
 // Going through the coins by row and column tries every secret.
 proof fn the_coins_cover_the_secrets(heads: Heads, spelled: Number, read: Reader, conjure: Turner) {
   claim passes_every_secret(heads, spelled, read, conjure)
-    == ((every column in 0..8 { turns_column(heads, spelled, column, conjure) })
-      and every row in 0..8 {
-        every column in 0..8 {
-          is_read_back(heads, spelled, 8 * row + column, read, conjure)
+    == ((every column in 0..columns { turns_column(heads, spelled, column, conjure) })
+      and every row in 0..rows {
+        every column in 0..columns {
+          is_read_back(heads, spelled, columns * row + column, read, conjure)
         }
       })
 
@@ -37,28 +40,26 @@ proof fn the_coins_cover_the_secrets(heads: Heads, spelled: Number, read: Reader
   }
 
   prove every secret in 0..64 {
-    if turns_column(heads, spelled, (spelled ^ secret) % 8, conjure) and every row in 0..8 {
-      is_read_back(heads, spelled, 8 * row + (spelled ^ secret) % 8, read, conjure)
-    } {
+    if turns_column(heads, spelled, (spelled ^ secret) % columns, conjure)
+        and every row in 0..rows {
+          is_read_back(heads, spelled, columns * row + (spelled ^ secret) % columns, read, conjure)
+        } {
       conjure(heads, spelled, secret) ^ heads == u64(1) << (spelled ^ secret)
         and reading(read, conjure(heads, spelled, secret)) == secret
     }
   } by {
     spec coin = spelled ^ secret
     prove spelled ^ coin == secret
-    prove turns_coin(heads, spelled, 8 * (coin / 8) + coin % 8, conjure)
-    prove is_read_back(heads, spelled, 8 * (coin / 8) + coin % 8, read, conjure)
+    prove turns_coin(heads, spelled, columns * (coin / columns) + coin % columns, conjure)
+    prove is_read_back(heads, spelled, columns * (coin / columns) + coin % columns, read, conjure)
   }
 }
 
-// The lanes hold the next trays of a team's batches, after the first `dealt` of each.
+// The lanes hold a team's next hands, after the first `dealt`.
 spec fn is_deal(trays: Trays, seed: u64, team: Size, dealt: Int) -> Bool {
   every lane in 0..lanes {
-    trays[lane] == dealers.word(
-      seed,
-      dealers.count * team + lane % dealers.count,
-      dealt + lane / dealers.count,
-    )
+    trays[lane]
+      == dealers.word(seed, dealers.count * team + lane % hand_size, dealt + lane / hand_size)
   }
 }
 
