@@ -14,14 +14,14 @@ const panels_abreast = 3
 const panel_width = 20
 const label_width = 6
 
-pub fn whole(tray: Tray) -> Text { side_by_side([row_labels(tray), grid(tray, _ => true)]) }
+pub fn whole(tray: Tray) -> Text { join_blocks([row_labels(tray), grid(tray, _ => true)]) }
 
 // Draws a copy of the tray for each mask, with only the coins under that mask, and their count.
 pub fn under_masks(tray: Tray, masks: [Mask]) -> Text {
   masks.chunks(panels_abreast)
     .map(group => {
       labels: List<Text> = [""] + row_labels(tray)
-      side_by_side([labels] + group.map(mask => counted_panel(tray, mask)))
+      join_blocks([labels] + group.map(mask => counted_panel(tray, mask)))
     })
     .join("\n\n")
 }
@@ -64,8 +64,9 @@ fn row_labels(tray: Tray) -> List<Text> {
   labels
 }
 
-// The first block holds the row labels, and the others are panels.
-fn side_by_side(blocks: [List<Text>]) -> Text {
+// Sets blocks of lines next to each other. The first holds the row labels, and the others are
+// panels.
+fn join_blocks(blocks: [List<Text>]) -> Text {
   var lines = List<Text>()
   for index, block in blocks {
     start = if index == 0 { 0 } else { label_width + (index - 1) * panel_width }

@@ -150,7 +150,9 @@ fn wrong_number(tray: Tray, answer: Number) -> Text {
   panels = drawing.under_masks(tray, masks)
   sum = working.sum_of_odd_masks(tray)
   text = "{heading}\n\n{panels}\n\n{slips.join("\n")}\n{sum}"
-  prove appears_at(text, panels, heading.size + 2)
+
+  // This shows the prover where the panels are: after the heading and the blank line below it.
+  prove appears_at(text, panels, heading.size + "\n\n".size)
   text
 }
 

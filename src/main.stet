@@ -15,6 +15,7 @@ import ./working
 type Command =
   | learn(Learn)  // take the lessons, from 2 coins up to 64
   | practice(practice.Options)  // be dealt trays, and have your answers checked
+  // The labels have to differ, and the help drops a last underscore, so this shows as NAME NAME.
   | rehearse(name: Text, name_: Text, Rehearse)  // do the act together, as on stage
   | read(tray: Text)  // show how to read a tray, such as TTHHTHTT
   | turn(tray: Text, secret: Text)  // show how to pass a secret, such as black-fox or 5
