@@ -172,6 +172,7 @@ fn wrong_coin(round: Round, answer: Int) -> Text {
       trick.a_turn_combines_its_position(tray.heads, answer)
     }
 
+    // The columns that the coin has wrong are the masks that the partner would misread.
     prove are_the_wrong_masks(columns, misread, round.secret) by {
       prove answer ^ tray.coin_to_turn(round.secret) == misread ^ round.secret
       prove every mask: Mask {
