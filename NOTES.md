@@ -27,8 +27,9 @@ None.
 
 ## Other rules
 - In a guided round, a wrong number gets just the sum, even if a count was missed or shown.
-- A number or a coin that's too large for the tray is a wrong answer, and so is "none" for the coin.
-  Like a wrong name, they blame no mask. A number of 2^63 or more isn't understood.
+- Except for a rehearsal's coin, a number or a coin that's too large for the tray is a wrong answer,
+  and so is "none" for the coin. Like a wrong name, they blame no mask. A number of 2^63 or more
+  isn't understood.
 - `b`, `bl` and `bx` have no animal, so they get the usual hint and not the one about three letters.
   So does a name that's given for a number or a coin.
 - Two letters alone are always taken as initials, so `re`, `ye` and `wh` are red eel, yellow eel and
